@@ -32,7 +32,7 @@ pub fn Piece.new(score: Str) -> Piece {
   Piece { bars }
 }
 
-fn note_named(letter: Char) -> Note {
+pub fn note_named(letter: Char) -> Note {
   Note.from_name("{letter.lower_ascii()}") else panic("a score has only the letters A to G")
 }
 

@@ -1,0 +1,61 @@
+// What a house is made of. Nothing here changes during play.
+import ./music { Note, Piece }
+
+pub table Direction | letter: Str | across: Int | down: Int {
+  north             | "n"         | 0           | -1
+  east              | "e"         | 1           | 0
+  south             | "s"         | 0           | 1
+  west              | "w"         | -1          | 0
+}
+
+pub data Spot { column: Int, row: Int }
+
+pub fn Spot.toward(self, direction: Direction) -> Spot {
+  Spot { column: @column + direction.across, row: @row + direction.down }
+}
+
+pub type Tile = wall | keys | way_out | board(Note)
+
+pub type CallInterval = Int where it >= 2
+
+pub data House {
+  rows: List<List<Tile>>,
+  stool: Spot,
+  piece: Piece,
+  // The friends call on every step whose number is a multiple of this.
+  call_interval: CallInterval,
+}
+
+// Reads one of the game's own drawings, which has a character for each tile. The pupil starts
+// just south of the first piano.
+pub fn House.new(drawing: Str, take piece: Piece, call_interval: CallInterval) -> House {
+  rows = drawing.lines().map(line => line.char_list().map(symbol => tile_drawn_as(symbol)))
+  piano = find_symbol(drawing, 'P') else panic("every house has a piano")
+  House { rows, stool: piano.toward(:south), piece, call_interval }
+}
+
+fn tile_drawn_as(symbol: Char) -> Tile {
+  match symbol {
+    '#' => :wall
+    'P' => :keys
+    '>' => :way_out
+    else => :board(music.note_named(symbol))
+  }
+}
+
+fn find_symbol(drawing: Str, symbol: Char) -> Spot? {
+  for row, line in drawing.lines() {
+    if line.char_list().find(symbol) is some(column) { return Spot { column, row } }
+  }
+
+  none
+}
+
+// Everything beyond the drawing is wall.
+pub fn House.tile(self, spot: Spot) -> Tile {
+  if 0 <= spot.row < @rows.size and 0 <= spot.column < @rows[spot.row].size {
+    @rows[spot.row][spot.column]
+  } else {
+    :wall
+  }
+}

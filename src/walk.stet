@@ -1,0 +1,94 @@
+// The rules of a single step: where it lands, and what Mother makes of it.
+import ./house { Direction, House, Spot }
+import ./music { Intent, Note, Place }
+
+// All that a step can change, apart from Mother's suspicion.
+pub data State {
+  spot: Spot,
+  place: Place,
+  steps_to_call: Int,  // 1 means that the friends will call during the very next step.
+}
+
+pub data Move { direction: Direction, intent: Intent = :carry_on }
+
+pub type Outcome =
+  | in_tune  // The step carried on with the piece.
+  | again    // It went back to the start of the bar.
+  | wrong
+  | drowned  // The friends called over it.
+  | outside
+
+pub data Step { state: State, outcome: Outcome }
+
+pub fn start(house: House) -> State {
+  State { spot: house.stool, place: music.top, steps_to_call: house.call_interval }
+}
+
+// Returns where a step in this direction would end, or none if something is in the way.
+pub fn landing(house: House, state: State, direction: Direction) -> Spot? {
+  spot = state.spot.toward(direction)
+  match house.tile(spot) {
+    :wall | :keys => none
+    :way_out | :board(_) => spot
+  }
+}
+
+// Returns what hides the next step from Mother, if anything does.
+pub fn State.cover(self) -> Outcome? {
+  if @steps_to_call == 1 { :drowned } else { none }
+}
+
+// Returns the state once the time for one step has passed.
+pub fn State.ticked(self, house: House) -> State {
+  State {
+    ..self,
+    steps_to_call: if @steps_to_call == 1 { house.call_interval } else { @steps_to_call - 1 },
+  }
+}
+
+// Returns none if something is in the way.
+pub fn step(house: House, state: State, move: Move) -> Step? {
+  require house.piece.has_place(state.place)
+  claim (result is none) == (landing(house, state, move.direction) is none)
+  claim if result is some(taken) {
+    tile = house.tile(taken.state.spot)
+    is_call = state.steps_to_call == 1
+
+    house.piece.has_place(taken.state.place)
+      and taken.state.spot == landing(house, state, move.direction)
+      and (taken.outcome is :outside) == (tile is :way_out)
+      and taken.state.steps_to_call
+        == (if is_call { house.call_interval } else { state.steps_to_call - 1 })
+  }
+
+  // Mother objects to exactly the notes that she hears and that don't belong.
+  claim if result is some(taken) and house.tile(taken.state.spot) is :board(note) {
+    (taken.outcome is :wrong)
+      == (state.steps_to_call != 1 and not belongs(house, state.place, note))
+  }
+
+  claim if result is some(taken) and taken.outcome is :wrong { taken.state.place == music.top }
+
+  // A call hides one step of anything, and the tune waits for it.
+  claim if result is some(taken) and taken.outcome is not :outside {
+    (taken.outcome is :drowned) == (state.steps_to_call == 1)
+  }
+
+  claim if result is some(taken) and taken.outcome is :drowned { taken.state.place == state.place }
+
+  spot = try landing(house, state, move.direction)
+  moved = State { ..state.ticked(house), spot }
+  :board(note) = house.tile(spot) else return Step { state: moved, outcome: :outside }
+  if state.cover() is some(outcome) { return Step { state: moved, outcome } }
+
+  place = house.piece.follow(state.place, note, move.intent)
+    else return Step { state: State { ..moved, place: music.top }, outcome: :wrong }
+  outcome: Outcome = if place == house.piece.after(state.place) { :in_tune } else { :again }
+  Step { state: State { ..moved, place }, outcome }
+}
+
+// The note is the next one in the piece, or the first of the current bar.
+spec fn belongs(house: House, place: Place, note: Note) -> Bool {
+  house.piece.has_place(place)
+    and (note == house.piece.next_note(place) or note == house.piece.bars[place.bar][0])
+}

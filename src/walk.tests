@@ -1,0 +1,47 @@
+import ./music { Piece }
+
+// Walks a route such as "ees" from the stool, and returns each step that was taken.
+fn steps_along(house: House, route: Str) -> List<Step> {
+  var state = start(house), steps = List<Step>()
+  for letter in route.chars {
+    direction =
+      Direction.all.first_where(each => each.letter == "{letter}") else panic("no such way")
+    taken = step(house, state, Move { direction }) else continue
+    state = taken.state
+    steps.push(taken)
+  }
+
+  steps
+}
+
+fn outcomes(house: House, route: Str) -> Text {
+  steps_along(house, route).map(taken => taken.outcome.name).join(" ")
+}
+
+test "walking the tune leads outside" {
+  expect outcomes(House("P\nACDE>", Piece("CDE"), 9), "eeee") == "in_tune in_tune in_tune outside"
+}
+
+test "walls, the piano and the edge of the drawing are in the way" {
+  expect outcomes(House("P\nA#", Piece("CDE"), 9), "nesw") == ""
+}
+
+test "going back to the start of the bar turns a corner" {
+  house = House("P\nACD#\n##CDE", Piece("CDE"), 9)
+  expect outcomes(house, "eesee") == "in_tune in_tune again in_tune in_tune"
+}
+
+test "after a wrong note the tune starts from the top, and the pupil stays put" {
+  house = House("P\nACDEGFC", Piece("CD EF"), 9)
+  expect outcomes(house, "eeeeee") == "in_tune in_tune in_tune wrong wrong in_tune"
+}
+
+test "every third step is drowned out, and the tune waits" {
+  house = House("P\nACDAEFGBB", Piece("CDEF"), 3)
+  expect outcomes(house, "eeeeeee") == "in_tune in_tune drowned in_tune in_tune drowned wrong"
+}
+
+test "a wrong note doesn't put the friends off their timing" {
+  expect outcomes(House("P\nAAAAAAA", Piece("CD"), 3), "eeeeee")
+    == "wrong wrong drowned wrong wrong drowned"
+}
