@@ -11,6 +11,11 @@ pub data State {
 
 pub data Move { direction: Direction, intent: Intent = :carry_on }
 
+// Returns the move as a player would type it.
+pub fn Move.spelling(self) -> Text {
+  if @intent is :go_back { "r{@direction.letter}" } else { @direction.letter }
+}
+
 pub type Outcome =
   | in_tune  // The step carried on with the piece.
   | again    // It went back to the start of the bar.
