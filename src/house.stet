@@ -59,3 +59,13 @@ pub fn House.tile(self, spot: Spot) -> Tile {
     :wall
   }
 }
+
+// Lists every spot of the drawing, row by row.
+pub fn House.spots(self) -> List<Spot> {
+  var spots = List<Spot>()
+  for row, tiles in @rows {
+    for column in 0..tiles.size { spots.push(Spot { column, row }) }
+  }
+
+  spots
+}

@@ -1,0 +1,183 @@
+// Tunes the floorboards of a day's plan, so that it becomes a puzzle.
+//
+// The boards start with random notes. Then one winding route is retuned to play the piece, and any
+// easier way out is spoiled. An attempt that goes badly is thrown away.
+import random { Rng }
+import ./days { Day }
+import ./house { Direction, House, Spot }
+import ./music { Intent, Note, Piece }
+import ./solver
+import ./walk { Move, State }
+
+// There are few enough weeks that every one of their houses can be tested.
+pub const last_week = 999
+pub type Week = Int where 1 <= it <= last_week
+
+// How long an attempt goes on before it's quicker to begin another.
+const max_route_tries = 600
+const max_retunings = 60
+
+// A week always gets the same houses.
+pub fn build(week: Week, day: Day) -> House {
+  // Every house has a way out that arouses no suspicion.
+  claim any moves: List<Move> { solver.escapes_quietly(result, walk.start(result), moves) }
+
+  var rng = random.stream(week, Int(day))
+  loop {
+    house = attempt(day, edit rng) else continue
+    if solver.way_out(house, walk.start(house)) is not none { return house }
+  }
+}
+
+fn attempt(day: Day, edit rng: Rng) -> House? {
+  piece = day.piece()
+  var drawing = ""
+  for mark in day.plan.chars {
+    drawing.add(
+      if days.floor_marks.contains("{mark}") {
+        random_note(piece, edit rng).letter
+      } else {
+        "{mark}"
+      }
+    )
+  }
+
+  var site = Site(House(drawing, piece, day.call_interval))
+  if not site.lay_route(walk.start(site.house), none, edit rng) { return none }
+  if not site.spoil_easy_ways(edit rng) { return none }
+  site.house
+}
+
+// Half of the notes come from the piece, so that the route doesn't stand out.
+fn random_note(piece: Piece, edit rng: Rng) -> Note {
+  if rng.chance(0.5) { return Note.all[rng.below(Note.all.size)] }
+  bar = piece.bars[rng.below(piece.bars.size)]
+  bar[rng.below(bar.size)]
+}
+
+// A house that's being tuned.
+type Site {
+  house: House,
+  distances: Map<Spot, Int>,  // Steps to the way out, if notes didn't matter.
+  route: List<Spot> = [],
+  tries: Int = 0,
+}
+
+fn Site.new(take house: House) -> Site { Site { distances: distances_out(house), house } }
+
+fn distances_out(house: House) -> Map<Spot, Int> {
+  var distances = Map<Spot, Int>()
+  spots = house.spots().filter(spot => house.tile(spot) is not :wall | :keys)
+  for spot in spots {
+    if house.tile(spot) is :way_out { distances[spot] = 0 }
+  }
+
+  var distance = 0
+  while distances.any((_, known) => known == distance) {
+    for spot in spots {
+      if distances.has(spot) { continue }
+      state = State { ..walk.start(house), spot }
+      is_next = Direction.all.any(direction => {
+        walk.landing(house, state, direction) is some(to) and distances.get(to) == distance
+      })
+
+      if is_next { distances[spot] = distance + 1 }
+    }
+
+    distance += 1
+  }
+
+  distances
+}
+
+fn Site.distance(self, spot: Spot) -> Int {
+  @distances.get(spot) else panic("no plan has a corner that's walled off")
+}
+
+// Extends the route from `state` to the way out, without crossing itself, and tunes its boards.
+// Boards that were tuned for a dead end are left as they are, and make false trails.
+fn Site.lay_route(edit self, state: State, came: Direction?, edit rng: Rng) -> Bool {
+  for (direction, spot) in @ways_on(state, edit rng) {
+    if @tries == max_route_tries { return false }
+    @tries += 1
+
+    is_corner = came is some(last) and last != direction
+    intent: Intent = if is_corner and state.place.played >= 2 and rng.chance(0.25) {
+      :go_back
+    } else {
+      :carry_on
+    }
+
+    if state.cover() is none { @tune_for(state, spot, intent) }
+
+    taken = walk.step(@house, state, Move { direction, intent }) else panic("the way was clear")
+    if taken.outcome is :outside { return true }
+    if taken.outcome is :wrong { continue }
+
+    @route.push(spot)
+    if @lay_route(taken.state, direction, edit rng) { return true }
+    _ = @route.pop()
+  }
+
+  false
+}
+
+// Lists the steps onto fresh boards, best first. The best keeps to a pace that would reach the way
+// out at about the end of the piece, allowing for calls and second tries.
+fn Site.ways_on(self, state: State, edit rng: Rng) -> List<(Direction, Spot)> {
+  planned_steps = F64(@house.piece.note_count()) * 1.5
+  wanted = F64(@distance(@house.stool)) * (1.0 - F64(@route.size + 1) / planned_steps)
+  var ways = List<(F64, Direction, Spot)>()
+  for direction in Direction.all {
+    spot = walk.landing(@house, state, direction) else continue
+    if @route.has(spot) or spot == @house.stool { continue }
+    ways.push(((F64(@distance(spot)) - wanted).abs() + rng.float() * 2.5, direction, spot))
+  }
+
+  ways.sorted_by(way => way.0).map(way => (way.1, way.2))
+}
+
+fn Site.tune_for(edit self, state: State, spot: Spot, intent: Intent) {
+  note = match intent {
+    :carry_on => @house.piece.next_note(state.place)
+    :go_back => @house.piece.again_note(state.place)
+  }
+
+  @retune(spot, note)
+}
+
+fn Site.retune(edit self, spot: Spot, note: Note) {
+  if @house.tile(spot) is :board(_) { @house.rows[spot.row][spot.column] = :board(note) }
+}
+
+// Retunes boards beside the route until no easy way is left. Returns false if one remains.
+fn Site.spoil_easy_ways(edit self, edit rng: Rng) -> Bool {
+  for _ in 0..max_retunings {
+    moves = easy_way(@house) else return true
+    spare = heard_spots(@house, moves).filter(spot => not @route.has(spot))
+    spot = rng.choice(spare) else return false
+    @retune(spot, random_note(@house.piece, edit rng))
+  }
+
+  false
+}
+
+// A way is too easy if it never tries a bar again, or has fewer steps than the piece has notes.
+fn easy_way(house: House) -> List<Move>? {
+  from = walk.start(house)
+  if solver.way_out(house, from, :straight_through) is some(moves) { return moves }
+  moves = try solver.way_out(house, from)
+  if moves.size < house.piece.note_count() { moves } else { none }
+}
+
+// Lists the boards whose notes Mother would hear on this walk.
+fn heard_spots(house: House, moves: [Move]) -> List<Spot> {
+  var state = walk.start(house), spots = List<Spot>()
+  for move in moves {
+    taken = walk.step(house, state, move) else panic("the solver's moves can be made")
+    if taken.outcome is :in_tune | :again { spots.push(taken.state.spot) }
+    state = taken.state
+  }
+
+  spots
+}

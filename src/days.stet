@@ -1,0 +1,26 @@
+// The week: each day's piece and floor plan.
+//
+// In a plan, # is a wall, P a keyboard and > the way out. Each room's floor is drawn with its own
+// mark, and the builder gives those boards their notes.
+import ./house { CallInterval }
+import ./music { Piece }
+
+pub table Day | title: Str    | score: Str  | plan: Str   | call_interval: CallInterval {
+  monday      | "Lightly Row" | lightly_row | monday_plan | 7
+}
+
+pub fn Day.piece(self) -> Piece { Piece(@score) }
+
+pub const floor_marks = ".,:;_"
+
+const lightly_row = "GEE FDD CDEF GGG"
+
+const monday_plan = """
+  #############
+  #P....#,,,,,#
+  #.....#,,,,,>
+  #......,,,,,#
+  #......,,,,,#
+  #.....#,,,,,#
+  #############
+  """
