@@ -51,13 +51,13 @@ fn find_symbol(drawing: Str, symbol: Char) -> Spot? {
   none
 }
 
+pub fn House.has(self, spot: Spot) -> Bool {
+  0 <= spot.row < @rows.size and 0 <= spot.column < @rows[spot.row].size
+}
+
 // Everything beyond the drawing is wall.
 pub fn House.tile(self, spot: Spot) -> Tile {
-  if 0 <= spot.row < @rows.size and 0 <= spot.column < @rows[spot.row].size {
-    @rows[spot.row][spot.column]
-  } else {
-    :wall
-  }
+  if @has(spot) { @rows[spot.row][spot.column] } else { :wall }
 }
 
 // Lists every spot of the drawing, row by row.

@@ -97,3 +97,27 @@ spec fn belongs(house: House, place: Place, note: Note) -> Bool {
   house.piece.has_place(place)
     and (note == house.piece.next_note(place) or note == house.piece.bars[place.bar][0])
 }
+
+// What a coming step has to sound like.
+pub type Beat = note(Note, starts_bar: Bool) | hidden(Outcome)
+
+// Returns the next `count` steps of a pupil who plays straight on, one note to a step.
+pub fn forecast(house: House, from: State, count: Size) -> List<Beat> {
+  require house.piece.has_place(from.place)
+  claim result.size == count
+
+  var beats = List<Beat>(), state = from
+  for _ in 0..count {
+    if state.cover() is some(cover) {
+      beats.push(:hidden(cover))
+    } else {
+      note = house.piece.next_note(state.place)
+      state.place = house.piece.after(state.place)
+      beats.push(:note(note, starts_bar: state.place.played == 1))
+    }
+
+    state = state.ticked(house)
+  }
+
+  beats
+}

@@ -1,0 +1,109 @@
+// Draws the house and the coming notes as lines of text.
+import ./house { Direction, House, Spot, Tile }
+import ./walk { State }
+
+// More than any call interval, so that the next call is always among them.
+const steps_shown = 22
+
+pub fn draw(house: House, state: State) -> List<Text> {
+  var lines = map_lines(house, state)
+  for row, entry in legend(house) { lines[row].add("   {entry}") }
+
+  lines + [
+    "Coming  {coming(house, state)}",
+    "Again   {house.piece.again_note(state.place).letter} goes back to the start of bar {state.place.bar + 1}",
+    "Call    {next_call(state)}, then every {house.call_interval} steps",
+  ]
+}
+
+fn next_call(state: State) -> Text {
+  if state.steps_to_call == 1 { return "* NOW: this step can be anything" }
+  "* on step {state.steps_to_call} from here"
+}
+
+fn coming(house: House, state: State) -> Text {
+  var words = List<Text>()
+  for beat in walk.forecast(house, state, steps_shown) {
+    match beat {
+      :note(note, starts_bar) => {
+        if starts_bar and not words.is_empty() { words.push("|") }
+        words.push(note.letter)
+      }
+      :hidden(_) => words.push("*")
+    }
+  }
+
+  words.join(" ")
+}
+
+fn legend(house: House) -> List<Text> {
+  var entries: List<Text> = ["[ ] you"]
+  for spot in house.spots() {
+    tile = house.tile(spot)
+    if meaning(tile) is some(words) { entries.push_unique(" {symbol(tile)}  {words}") }
+  }
+
+  entries
+}
+
+fn meaning(tile: Tile) -> Str? {
+  match tile {
+    :wall | :board(_) => none
+    :keys => "the keys"
+    :way_out => "the way out"
+  }
+}
+
+fn symbol(tile: Tile) -> Text {
+  match tile {
+    :wall => "■"
+    :keys => "♫"
+    :way_out => ">"
+    :board(note) => note.letter
+  }
+}
+
+// Tiles take every other column. The columns between them hold the pupil's brackets.
+fn map_lines(house: House, state: State) -> List<Text> {
+  var lines = List<Text>()
+  for row, tiles in house.rows {
+    var line = ""
+    for column, tile in tiles {
+      spot = Spot { column, row }
+      line.add(gap_before(house, state, spot))
+      line.add(if tile is :wall { wall_symbol(house, spot) } else { symbol(tile) })
+    }
+
+    lines.push(line)
+  }
+
+  lines
+}
+
+fn gap_before(house: House, state: State, spot: Spot) -> Str {
+  left = spot.toward(:west)
+  if spot == state.spot { return "[" }
+  if left == state.spot { return "]" }
+  if is_drawn_wall(house, left) and is_drawn_wall(house, spot) { "─" } else { " " }
+}
+
+fn is_drawn_wall(house: House, spot: Spot) -> Bool { house.has(spot) and house.tile(spot) is :wall }
+
+// Joins a piece of wall to its neighbors. One that stands alone is furniture.
+fn wall_symbol(house: House, spot: Spot) -> Text {
+  joins = Direction.all.filter(direction => is_drawn_wall(house, spot.toward(direction)))
+  match joins.map(direction => direction.letter).join("") {
+    "" => symbol(:wall)
+    "n" | "s" | "ns" => "│"
+    "e" | "w" | "ew" => "─"
+    "ne" => "└"
+    "nw" => "┘"
+    "es" => "┌"
+    "sw" => "┐"
+    "nes" => "├"
+    "nsw" => "┤"
+    "new" => "┴"
+    "esw" => "┬"
+    else => "┼"
+  }
+}

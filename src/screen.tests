@@ -1,0 +1,35 @@
+import ./days { Day }
+import ./music { Piece, Place }
+
+const small_house = """
+  #######
+  #PA#BC#
+  #CDEFG>
+  #AB#CD#
+  #######
+  """
+
+test "the map, the coming notes and the next call" {
+  house = House(small_house, Piece("GEE FDD CD"), 5)
+  expect draw(house, walk.start(house)).join("\n") == """
+     ┌─────┬─────┐   [ ] you
+     │ ♫ A │ B C │    ♫  the keys
+     │[C]D E F G >    >  the way out
+     │ A B │ C D │
+     └─────┴─────┘
+    Coming  G E E | F * D D | C D * | G E E | F * D D | C D * | G E
+    Again   G goes back to the start of bar 1
+    Call    * on step 5 from here, then every 5 steps
+    """
+}
+
+test "partway through a bar, just before a call" {
+  house = House(small_house, Piece("GEE FDD CD"), 5)
+  place = Place { bar: 1, played: 2 }
+  lines = draw(house, State { ..walk.start(house), place, steps_to_call: 1 })
+  expect lines[5].starts_with("Coming  * D | C D | G * E E")
+  expect lines[6] == "Again   F goes back to the start of bar 2"
+  expect lines[7] == "Call    * NOW: this step can be anything, then every 5 steps"
+}
+
+expect Day.all.all(day => day.call_interval <= steps_shown)
