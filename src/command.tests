@@ -1,0 +1,15 @@
+test "steps can be letters or words, in either case" {
+  expect parse(each("nre", " N  RE ", "north r east"))
+    == :walk([Move { direction: :north }, Move { direction: :east, intent: :go_back }])
+}
+
+test "a line with a slip in it is no walk at all" {
+  expect parse(each("eex", "er", "r", "rre", "e é", "northh", "e quit")) == :unknown
+}
+
+expect parse("") == :look and parse("QUIT") == :quit and parse("?") == :help
+
+test "a walk reads back as it's spelled" (first: Move, rest: List<Move>) {
+  moves = [first] + rest
+  expect parse(moves.map(move => move.spelling()).join("")) == :walk(moves)
+}
