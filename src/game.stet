@@ -1,0 +1,70 @@
+// A week of piano practice: takes a typed line, and returns the lines to print.
+import ./attempt { Attempt }
+import ./builder { Week }
+import ./command { Command }
+import ./days { Day }
+import ./screen
+import ./story
+import ./walk { Move }
+
+pub type Game { week: Week, day: Day, attempt: Attempt, pub readonly is_over: Bool = false }
+
+pub fn Game.new(week: Week, day: Day) -> Game {
+  Game { week, day, attempt: Attempt(builder.build(week, day)) }
+}
+
+pub fn Game.opening(self) -> List<Text> { story.welcome(@week) + @day_opening() }
+
+fn Game.day_opening(self) -> List<Text> { story.morning(@day) + @view() }
+
+fn Game.view(self) -> List<Text> {
+  screen.draw(@attempt.house, @attempt.state) + [story.mother_line(@attempt.wrong_notes)]
+}
+
+pub fn Game.respond(edit self, command: Command) -> List<Text> {
+  // Nothing moves until the pupil does.
+  claim if command is :look | :help | :unknown { identical(self, old self) }
+
+  match command {
+    :walk(moves) => @walk(moves)
+    :look => @view()
+    :help => story.help.lines().map(line => Text(line)) + [""] + @view()
+    :unknown => ["Step with n, e, s or w, or type help. Nothing has moved."] + @view()
+    :quit => {
+      @is_over = true
+      [story.giving_up]
+    }
+  }
+}
+
+// Takes the steps in turn, and drops the rest at the first surprise.
+fn Game.walk(edit self, moves: [Move]) -> List<Text> {
+  for move in moves {
+    outcome = @attempt.step(move) else return [story.bump] + @view()
+    match outcome {
+      :in_tune | :again | :drowned => {}
+      :wrong => return @after_wrong_note()
+      :outside => return @after_escape()
+    }
+  }
+
+  @view()
+}
+
+fn Game.after_wrong_note(edit self) -> List<Text> {
+  shout = story.shout(@attempt.wrong_notes)
+  if @attempt.is_caught() { @attempt = Attempt(@attempt.house) }
+  shout + @view()
+}
+
+fn Game.after_escape(edit self) -> List<Text> {
+  escape = story.escape(@attempt.wrong_notes)
+  tomorrow = Day.all.get(Int(@day) + 1) else {
+    @is_over = true
+    return escape
+  }
+
+  @day = tomorrow
+  @attempt = Attempt(builder.build(@week, tomorrow))
+  escape + [""] + @day_opening()
+}

@@ -1,0 +1,53 @@
+import ./house { House }
+import ./music { Piece }
+import ./solver
+
+// A Monday in a house that the test has drawn.
+fn game_in(drawing: Str, score: Str) -> Game {
+  Game { week: 1, day: :monday, attempt: Attempt(House(drawing, Piece(score), 9)) }
+}
+
+// Room for the legend, and for a corridor of these boards to the east of the stool.
+fn corridor(boards: Str, score: Str) -> Game { game_in("#P\n#A{boards}\n#\n#\n#\n#", score) }
+
+fn Game.type(edit self, line: Str) -> Text { @respond(command.parse(line)).join("\n") }
+
+test "a line of steps stops at a wrong note, with a shout and footsteps" {
+  var game = corridor("CGCD", "CD")
+  reply = game.type("eeee")
+  expect reply.contains("\"From the top!\" Footsteps on the stairs.")
+  expect reply.contains("A C[G]C D") and reply.contains("Mother  on the stairs")
+}
+
+test "a line of steps stops at a wall" {
+  var game = corridor("CD", "CD")
+  reply = game.type("ene")
+  expect reply.contains(story.bump) and reply.contains("A[C]D")
+}
+
+test "being caught starts the same house afresh" {
+  var game = corridor("GGG", "CD")
+  fresh = game.attempt
+  _ = game.type("e")
+  _ = game.type("e")
+  expect game.type("e").contains("marched back")
+  expect game.attempt == fresh
+}
+
+test "every reply that leaves the game going shows the coming notes and the next call" {
+  var game = corridor("CGCD", "CD")
+  reply = game.type(each("", "help", "xyzzy", "n", "e", "ee"))
+  expect reply.contains("\nComing  ") and reply.contains("\nCall    ")
+}
+
+test "a quiet week goes through every day, and ends" {
+  var game = Game(5, :monday)
+  for day in Day.all {
+    expect game.day == day and not game.is_over
+    moves = solver.way_out(game.attempt.house, game.attempt.state) else panic("no way out")
+    reply = game.respond(:walk(moves)).join("\n")
+    expect reply.contains("nobody suspects") and not reply.contains("From the top")
+  }
+
+  expect game.is_over
+}

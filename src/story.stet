@@ -1,0 +1,63 @@
+// Everything that the household and the narrator say. Lines fit in 80 columns.
+import ./attempt
+import ./days { Day }
+
+pub fn welcome(week: Int) -> List<Text> {
+  [
+    "THE FLOORBOARDS KNOW THE TUNE (week {week})",
+    "",
+    "Your friends are under the window. Your mother is upstairs, and will notice the",
+    "moment the piano stops. But every floorboard in this house creaks a note, so",
+    "walk the tune: step with n, e, s and w, as many to a line as you dare.",
+    "Type help for the rest.",
+    "",
+  ]
+}
+
+pub const help = """
+  n e s w   step north, east, south or west. String them together: eesen
+            A line stops early at a wall or a wrong note.
+  r         before a step, as in re: I mean this note as the start of the bar.
+            You only need it when that note is also the next one.
+  look      show the house again (so does an empty line)
+  quit      give in and practice
+
+  Each step must land on the first note under Coming, or on the note under Again,
+  which takes you back to the start of the bar. A step marked * is drowned out by
+  your friends: it can be anything, and the tune waits. Any other note sends the
+  tune back to the top and brings Mother nearer. The third brings her in.
+  """
+
+pub const bump = "Something is in the way. You stop short, without a sound."
+
+pub const giving_up =
+  "You sit down and actually practice. Upstairs, your mother wonders what's wrong."
+
+pub fn morning(day: Day) -> List<Text> { ["{day.name.upper_ascii()}: \"{day.title}\""] }
+
+pub fn mother_line(wrong_notes: Int) -> Text {
+  place = match wrong_notes {
+    0 => "upstairs, suspecting nothing"
+    1 => "on the stairs, listening"
+    else => "just outside the door: one more wrong note will do it"
+  }
+
+  "Mother  {place}"
+}
+
+pub fn shout(wrong_notes: Int) -> List<Text> {
+  if wrong_notes == attempt.patience {
+    return [
+      "\"From the top!\" The last footsteps, and then the door. Your mother looks at the",
+      "empty stool, and at you, on one leg. You are marched back to the piano, and",
+      "she goes upstairs again.",
+    ]
+  }
+
+  ["\"From the top!\" Footsteps on the stairs."]
+}
+
+pub fn escape(wrong_notes: Int) -> List<Text> {
+  if wrong_notes == 0 { return ["You're out, and nobody suspects a thing."] }
+  ["You're out, but there will be questions at supper."]
+}
