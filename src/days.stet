@@ -1,12 +1,13 @@
 // The week: each day's piece and floor plan.
 //
-// In a plan, # is a wall, P a keyboard and > the way out. Each room's floor is drawn with its own
-// mark, and the builder gives those boards their notes.
+// In a plan, # is a wall, P a keyboard, ~ a rug and > the way out. Each room's floor is drawn with
+// its own mark, and the builder gives those boards their notes.
 import ./house { CallInterval }
 import ./music { Piece }
 
-pub table Day | title: Str    | score: Str  | plan: Str   | call_interval: CallInterval {
-  monday      | "Lightly Row" | lightly_row | monday_plan | 7
+pub table Day | title: Str      | score: Str    | plan: Str    | call_interval: CallInterval {
+  monday      | "Lightly Row"   | lightly_row   | monday_plan  | 7
+  tuesday     | "London Bridge" | london_bridge | tuesday_plan | 7
 }
 
 pub fn Day.piece(self) -> Piece { Piece(@score) }
@@ -24,3 +25,24 @@ const monday_plan = """
   #.....#,,,,,#
   #############
   """
+
+const london_bridge = "GAGF EFG DEF EFG GAGF EFG DG EC"
+
+const tuesday_plan = """
+  ################
+  #P....#,,,~,,,,#
+  #......,,,~,,,,#
+  #......,,,~,,,,#
+  #.....#,,,~,,,,#
+  ############,,##
+  #::::~:::::::::#
+  >::::~:::#:::::#
+  #::::~:::::::::#
+  ################
+  """
+
+test "each day's piece is longer than the last" {
+  for index in 1..Day.all.size {
+    expect Day.all[index].piece().note_count() > Day.all[index - 1].piece().note_count()
+  }
+}

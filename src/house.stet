@@ -14,7 +14,7 @@ pub fn Spot.toward(self, direction: Direction) -> Spot {
   Spot { column: @column + direction.across, row: @row + direction.down }
 }
 
-pub type Tile = wall | keys | way_out | board(Note)
+pub type Tile = wall | keys | way_out | board(Note) | rug
 
 pub type CallInterval = Int where it >= 2
 
@@ -39,6 +39,7 @@ fn tile_drawn_as(symbol: Char) -> Tile {
     '#' => :wall
     'P' => :keys
     '>' => :way_out
+    '~' => :rug
     else => :board(music.note_named(symbol))
   }
 }

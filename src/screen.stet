@@ -51,6 +51,7 @@ fn meaning(tile: Tile) -> Str? {
     :wall | :board(_) => none
     :keys => "the keys"
     :way_out => "the way out"
+    :rug => "a silent rug"
   }
 }
 
@@ -60,6 +61,7 @@ fn symbol(tile: Tile) -> Text {
     :keys => "♫"
     :way_out => ">"
     :board(note) => note.letter
+    :rug => "~"
   }
 }
 

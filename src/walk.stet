@@ -1,6 +1,6 @@
 // The rules of a single step: where it lands, and what Mother makes of it.
-import ./house { Direction, House, Spot }
-import ./music { Intent, Note, Place }
+import ./house { Direction, House, Spot, Tile }
+import ./music { Intent, Note, Piece, Place }
 
 // All that a step can change, apart from Mother's suspicion.
 pub data State {
@@ -34,7 +34,7 @@ pub fn landing(house: House, state: State, direction: Direction) -> Spot? {
   spot = state.spot.toward(direction)
   match house.tile(spot) {
     :wall | :keys => none
-    :way_out | :board(_) => spot
+    :way_out | :board(_) | :rug => spot
   }
 }
 
@@ -66,10 +66,11 @@ pub fn step(house: House, state: State, move: Move) -> Step? {
         == (if is_call { house.call_interval } else { state.steps_to_call - 1 })
   }
 
-  // Mother objects to exactly the notes that she hears and that don't belong.
-  claim if result is some(taken) and house.tile(taken.state.spot) is :board(note) {
+  // Mother objects to exactly what she can hear and doesn't belong, and that includes silence.
+  claim if result is some(taken) and taken.outcome is not :outside {
     (taken.outcome is :wrong)
-      == (state.steps_to_call != 1 and not belongs(house, state.place, note))
+      == (state.steps_to_call != 1
+        and not belongs(house, state.place, house.tile(taken.state.spot)))
   }
 
   claim if result is some(taken) and taken.outcome is :wrong { taken.state.place == music.top }
@@ -83,18 +84,27 @@ pub fn step(house: House, state: State, move: Move) -> Step? {
 
   spot = try landing(house, state, move.direction)
   moved = State { ..state.ticked(house), spot }
-  :board(note) = house.tile(spot) else return Step { state: moved, outcome: :outside }
+  tile = house.tile(spot)
+  if tile is :way_out { return Step { state: moved, outcome: :outside } }
   if state.cover() is some(outcome) { return Step { state: moved, outcome } }
 
-  place = house.piece.follow(state.place, note, move.intent)
-    else return Step { state: State { ..moved, place: music.top }, outcome: :wrong }
-  outcome: Outcome = if place == house.piece.after(state.place) { :in_tune } else { :again }
+  (place, outcome) = listen(house.piece, state.place, tile, move.intent) else (music.top, :wrong)
   Step { state: State { ..moved, place }, outcome }
 }
 
-// The note is the next one in the piece, or the first of the current bar.
-spec fn belongs(house: House, place: Place, note: Note) -> Bool {
+// Follows the piece through the sound of one tile. Returns none if Mother would object.
+fn listen(piece: Piece, from: Place, tile: Tile, intent: Intent) -> (Place, Outcome)? {
+  require piece.has_place(from)
+
+  :board(note) = tile else return none
+  place = try piece.follow(from, note, intent)
+  (place, if place == piece.after(from) { :in_tune } else { :again })
+}
+
+// The tile sounds the next note of the piece, or the first of the current bar.
+spec fn belongs(house: House, place: Place, tile: Tile) -> Bool {
   house.piece.has_place(place)
+    and tile is :board(note)
     and (note == house.piece.next_note(place) or note == house.piece.bars[place.bar][0])
 }
 

@@ -1,5 +1,3 @@
-import ./music { Piece }
-
 // Walks a route such as "ees" from the stool, and returns each step that was taken.
 fn steps_along(house: House, route: Str) -> List<Step> {
   var state = start(house), steps = List<Step>()
@@ -44,4 +42,9 @@ test "every third step is drowned out, and the tune waits" {
 test "a wrong note doesn't put the friends off their timing" {
   expect outcomes(House("P\nAAAAAAA", Piece("CD"), 3), "eeeeee")
     == "wrong wrong drowned wrong wrong drowned"
+}
+
+test "a rug's silence is as bad as a wrong note, unless a call covers it" {
+  expect outcomes(House("P\nAC~D", Piece("CD"), 9), "ee") == "in_tune wrong"
+  expect outcomes(House("P\nAC~D", Piece("CD"), 2), "eee") == "in_tune drowned in_tune"
 }
