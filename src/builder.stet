@@ -55,43 +55,44 @@ fn random_note(piece: Piece, edit rng: Rng) -> Note {
   bar[rng.below(bar.size)]
 }
 
+// Where the pupil and the cat are. That's all that matters to a walk that ignores the notes.
+data Position { spot: Spot, cat: Spot? }
+
+fn position_of(state: State) -> Position { Position { spot: state.spot, cat: state.cat } }
+
 // A house that's being tuned.
-type Site {
-  house: House,
-  distances: Map<Spot, Int>,  // Steps to the way out, if notes didn't matter.
-  route: List<Spot> = [],
-  tries: Int = 0,
-}
+type Site { house: House, distances: Map<Position, Int>, route: List<Spot> = [], tries: Int = 0 }
 
 fn Site.new(take house: House) -> Site { Site { distances: distances_out(house), house } }
 
-fn distances_out(house: House) -> Map<Spot, Int> {
-  var distances = Map<Spot, Int>()
-  spots = house.spots().filter(spot => house.tile(spot) is not :wall | :keys)
-  for spot in spots {
-    if house.tile(spot) is :way_out { distances[spot] = 0 }
+// Counts the steps to the way out by way of the cat, as if notes didn't matter.
+fn distances_out(house: House) -> Map<Position, Int> {
+  var leading_to = Map<Position, List<Position>>(), queue = Deque<(Position, Int)>()
+  for spot in house.spots() {
+    if house.tile(spot) is :way_out { queue.push_back((Position { spot, cat: none }, 0)) }
+    if house.tile(spot) is :wall | :keys { continue }
+    for cat in [house.cat, none] {
+      for direction in Direction.all {
+        state = State { ..walk.start(house), spot, cat }
+        taken = walk.step(house, state, Move { direction }) else continue
+        leading_to.get_or_insert(position_of(taken.state), []).push(position_of(state))
+      }
+    }
   }
 
-  var distance = 0
-  while distances.any((_, known) => known == distance) {
-    for spot in spots {
-      if distances.has(spot) { continue }
-      state = State { ..walk.start(house), spot }
-      is_next = Direction.all.any(direction => {
-        walk.landing(house, state, direction) is some(to) and distances.get(to) == distance
-      })
-
-      if is_next { distances[spot] = distance + 1 }
-    }
-
-    distance += 1
+  var distances = Map<Position, Int>()
+  while queue.pop_front() is some((position, distance)) {
+    if distances.has(position) { continue }
+    distances[position] = distance
+    earlier = leading_to.get(position) else continue
+    for each in earlier { queue.push_back((each, distance + 1)) }
   }
 
   distances
 }
 
-fn Site.distance(self, spot: Spot) -> Int {
-  @distances.get(spot) else panic("no plan has a corner that's walled off")
+fn Site.distance(self, state: State) -> F64 {
+  F64(@distances.get(position_of(state)) else panic("no plan has a corner that's walled off"))
 }
 
 // Extends the route from `state` to the way out, without crossing itself, and tunes its boards.
@@ -126,12 +127,13 @@ fn Site.lay_route(edit self, state: State, came: Direction?, edit rng: Rng) -> B
 // out at about the end of the piece, allowing for calls and second tries.
 fn Site.ways_on(self, state: State, edit rng: Rng) -> List<(Direction, Spot)> {
   planned_steps = F64(@house.piece.note_count()) * 1.5
-  wanted = F64(@distance(@house.stool)) * (1.0 - F64(@route.size + 1) / planned_steps)
+  wanted = @distance(walk.start(@house)) * (1.0 - F64(@route.size + 1) / planned_steps)
   var ways = List<(F64, Direction, Spot)>()
   for direction in Direction.all {
-    spot = walk.landing(@house, state, direction) else continue
+    taken = walk.step(@house, state, Move { direction }) else continue
+    spot = taken.state.spot
     if @route.has(spot) or spot == @house.stool { continue }
-    ways.push(((F64(@distance(spot)) - wanted).abs() + rng.float() * 2.5, direction, spot))
+    ways.push(((@distance(taken.state) - wanted).abs() + rng.float() * 2.5, direction, spot))
   }
 
   ways.sorted_by(way => way.0).map(way => (way.1, way.2))

@@ -1,13 +1,14 @@
 // The week: each day's piece and floor plan.
 //
-// In a plan, # is a wall, P a keyboard, ~ a rug and > the way out. Each room's floor is drawn with
-// its own mark, and the builder gives those boards their notes.
+// In a plan, # is a wall, P a keyboard, ~ a rug, & the cat and > the way out. Each room's floor is
+// drawn with its own mark, and the builder gives those boards their notes.
 import ./house { CallInterval }
 import ./music { Piece }
 
-pub table Day | title: Str      | score: Str    | plan: Str    | call_interval: CallInterval {
-  monday      | "Lightly Row"   | lightly_row   | monday_plan  | 7
-  tuesday     | "London Bridge" | london_bridge | tuesday_plan | 7
+pub table Day | title: Str      | score: Str    | plan: Str      | call_interval: CallInterval {
+  monday      | "Lightly Row"   | lightly_row   | monday_plan    | 7
+  tuesday     | "London Bridge" | london_bridge | tuesday_plan   | 7
+  wednesday   | "Ode to Joy"    | ode_to_joy    | wednesday_plan | 7
 }
 
 pub fn Day.piece(self) -> Piece { Piece(@score) }
@@ -39,6 +40,22 @@ const tuesday_plan = """
   >::::~:::#:::::#
   #::::~:::::::::#
   ################
+  """
+
+const ode_to_joy = "EEFG GFED CCDE EDD EEFG GFED CCDE DCC"
+
+const wednesday_plan = """
+  ##################
+  #P....#,,,,,,,,,,#
+  #......,,,#,#,,,,#
+  #......,,,,,,,,,,#
+  #.....#,,,,,,,,,,#
+  ##############,,##
+  #;;;;~~~:::::::::#
+  #;;;;~~~:&:::#:::#
+  >;;;;~~~:P:::::::#
+  #;;;;~~~:::::::::#
+  ##################
   """
 
 test "each day's piece is longer than the last" {

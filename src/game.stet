@@ -42,7 +42,7 @@ fn Game.walk(edit self, moves: [Move]) -> List<Text> {
   for move in moves {
     outcome = @attempt.step(move) else return [story.bump] + @view()
     match outcome {
-      :in_tune | :again | :drowned => {}
+      :in_tune | :again | :drowned | :shoved | :modern => {}
       :wrong => return @after_wrong_note()
       :outside => return @after_escape()
     }

@@ -21,6 +21,7 @@ pub type CallInterval = Int where it >= 2
 pub data House {
   rows: List<List<Tile>>,
   stool: Spot,
+  cat: Spot?,  // Where the cat starts, which is always on a rug.
   piece: Piece,
   // The friends call on every step whose number is a multiple of this.
   call_interval: CallInterval,
@@ -31,7 +32,7 @@ pub data House {
 pub fn House.new(drawing: Str, take piece: Piece, call_interval: CallInterval) -> House {
   rows = drawing.lines().map(line => line.char_list().map(symbol => tile_drawn_as(symbol)))
   piano = find_symbol(drawing, 'P') else panic("every house has a piano")
-  House { rows, stool: piano.toward(:south), piece, call_interval }
+  House { rows, stool: piano.toward(:south), cat: find_symbol(drawing, '&'), piece, call_interval }
 }
 
 fn tile_drawn_as(symbol: Char) -> Tile {
@@ -39,7 +40,7 @@ fn tile_drawn_as(symbol: Char) -> Tile {
     '#' => :wall
     'P' => :keys
     '>' => :way_out
-    '~' => :rug
+    '~' | '&' => :rug
     else => :board(music.note_named(symbol))
   }
 }

@@ -7,7 +7,7 @@ const steps_shown = 22
 
 pub fn draw(house: House, state: State) -> List<Text> {
   var lines = map_lines(house, state)
-  for row, entry in legend(house) { lines[row].add("   {entry}") }
+  for row, entry in legend(house, state) { lines[row].add("   {entry}") }
 
   lines + [
     "Coming  {coming(house, state)}",
@@ -29,15 +29,16 @@ fn coming(house: House, state: State) -> Text {
         if starts_bar and not words.is_empty() { words.push("|") }
         words.push(note.letter)
       }
-      :hidden(_) => words.push("*")
+      :hidden(cover) => words.push(if cover is :drowned { "*" } else { "&" })
     }
   }
 
   words.join(" ")
 }
 
-fn legend(house: House) -> List<Text> {
+fn legend(house: House, state: State) -> List<Text> {
   var entries: List<Text> = ["[ ] you"]
+  if state.cat is not none { entries.push(" &  the cat") }
   for spot in house.spots() {
     tile = house.tile(spot)
     if meaning(tile) is some(words) { entries.push_unique(" {symbol(tile)}  {words}") }
@@ -73,7 +74,10 @@ fn map_lines(house: House, state: State) -> List<Text> {
     for column, tile in tiles {
       spot = Spot { column, row }
       line.add(gap_before(house, state, spot))
-      line.add(if tile is :wall { wall_symbol(house, spot) } else { symbol(tile) })
+      line.add(match tile {
+        :wall => wall_symbol(house, spot)
+        else => if state.cat == spot { "&" } else { symbol(tile) }
+      })
     }
 
     lines.push(line)

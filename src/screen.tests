@@ -33,3 +33,14 @@ test "partway through a bar, just before a call" {
 }
 
 expect Day.all.all(day => day.call_interval <= steps_shown)
+
+test "the cat is on the map until it's shoved, and then among the coming notes" {
+  house = House("#P###\n#A&P#\n#\n#\n#", Piece("CDE"), 4)
+  before = walk.start(house)
+  expect draw(house, before)[1].contains("[A]& ♫")
+
+  shove = walk.step(house, before, walk.Move { direction: :east }) else panic("the cat is stuck")
+  lines = draw(house, shove.state)
+  expect lines[1].contains("A[~]♫")
+  expect lines[5].starts_with("Coming  & & * & & | C * D E")
+}

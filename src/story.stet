@@ -26,6 +26,8 @@ pub const help = """
   which takes you back to the start of the bar. A step marked * is drowned out by
   your friends: it can be anything, and the tune waits. Any other note sends the
   tune back to the top and brings Mother nearer. The third brings her in.
+  Walk into the cat with keys behind it, and the next five steps, marked &, can be
+  anything too.
   """
 
 pub const bump = "Something is in the way. You stop short, without a sound."

@@ -2,11 +2,16 @@
 import ./house { Direction, House, Spot, Tile }
 import ./music { Intent, Note, Piece, Place }
 
+// How many steps the cat's modern music lasts, after the one that shoves it.
+pub const spell = 5
+
 // All that a step can change, apart from Mother's suspicion.
 pub data State {
   spot: Spot,
   place: Place,
-  steps_to_call: Int,  // 1 means that the friends will call during the very next step.
+  steps_to_call: Int,      // 1 means that the friends will call during the very next step.
+  cat: Spot?,              // This is none once the cat has been shoved.
+  modern_steps: Size = 0,  // What's left of the spell.
 }
 
 pub data Move { direction: Direction, intent: Intent = :carry_on }
@@ -21,17 +26,21 @@ pub type Outcome =
   | again    // It went back to the start of the bar.
   | wrong
   | drowned  // The friends called over it.
+  | shoved   // It shoved the cat onto the keys.
+  | modern   // The cat played over it.
   | outside
 
 pub data Step { state: State, outcome: Outcome }
 
 pub fn start(house: House) -> State {
-  State { spot: house.stool, place: music.top, steps_to_call: house.call_interval }
+  State { spot: house.stool, place: music.top, steps_to_call: house.call_interval, cat: house.cat }
 }
 
-// Returns where a step in this direction would end, or none if something is in the way.
+// Returns where a step in this direction would end, or none if something is in the way. The cat
+// only gives way if there are keys behind it.
 pub fn landing(house: House, state: State, direction: Direction) -> Spot? {
   spot = state.spot.toward(direction)
+  if state.cat == spot and house.tile(spot.toward(direction)) is not :keys { return none }
   match house.tile(spot) {
     :wall | :keys => none
     :way_out | :board(_) | :rug => spot
@@ -40,7 +49,7 @@ pub fn landing(house: House, state: State, direction: Direction) -> Spot? {
 
 // Returns what hides the next step from Mother, if anything does.
 pub fn State.cover(self) -> Outcome? {
-  if @steps_to_call == 1 { :drowned } else { none }
+  if @steps_to_call == 1 { :drowned } else if @modern_steps > 0 { :modern } else { none }
 }
 
 // Returns the state once the time for one step has passed.
@@ -48,6 +57,7 @@ pub fn State.ticked(self, house: House) -> State {
   State {
     ..self,
     steps_to_call: if @steps_to_call == 1 { house.call_interval } else { @steps_to_call - 1 },
+    modern_steps: if @modern_steps > 0 { @modern_steps - 1 } else { 0 },
   }
 }
 
@@ -68,24 +78,35 @@ pub fn step(house: House, state: State, move: Move) -> Step? {
 
   // Mother objects to exactly what she can hear and doesn't belong, and that includes silence.
   claim if result is some(taken) and taken.outcome is not :outside {
+    spot = taken.state.spot
     (taken.outcome is :wrong)
-      == (state.steps_to_call != 1
-        and not belongs(house, state.place, house.tile(taken.state.spot)))
+      == (is_heard(state, spot) and not belongs(house, state.place, house.tile(spot)))
   }
 
   claim if result is some(taken) and taken.outcome is :wrong { taken.state.place == music.top }
 
-  // A call hides one step of anything, and the tune waits for it.
-  claim if result is some(taken) and taken.outcome is not :outside {
-    (taken.outcome is :drowned) == (state.steps_to_call == 1)
+  // The tune waits for a step that she doesn't hear.
+  claim if result is some(taken) and not is_heard(state, taken.state.spot) {
+    taken.state.place == state.place
   }
 
-  claim if result is some(taken) and taken.outcome is :drowned { taken.state.place == state.place }
+  // Only a shove starts a spell. It runs down a step at a time, and the cat can't be used again.
+  claim if result is some(taken) and taken.outcome is not :outside {
+    if state.cat == taken.state.spot {
+      taken.state.modern_steps == spell and taken.state.cat is none
+    } else {
+      taken.state.modern_steps == max(state.modern_steps - 1, 0) and taken.state.cat == state.cat
+    }
+  }
 
   spot = try landing(house, state, move.direction)
   moved = State { ..state.ticked(house), spot }
   tile = house.tile(spot)
   if tile is :way_out { return Step { state: moved, outcome: :outside } }
+  if state.cat == spot {
+    return Step { state: State { ..moved, cat: none, modern_steps: spell }, outcome: :shoved }
+  }
+
   if state.cover() is some(outcome) { return Step { state: moved, outcome } }
 
   (place, outcome) = listen(house.piece, state.place, tile, move.intent) else (music.top, :wrong)
@@ -99,6 +120,11 @@ fn listen(piece: Piece, from: Place, tile: Tile, intent: Intent) -> (Place, Outc
   :board(note) = tile else return none
   place = try piece.follow(from, note, intent)
   (place, if place == piece.after(from) { :in_tune } else { :again })
+}
+
+// Neither the friends nor the cat hide a step onto this spot.
+spec fn is_heard(state: State, spot: Spot) -> Bool {
+  state.steps_to_call != 1 and state.modern_steps == 0 and state.cat != spot
 }
 
 // The tile sounds the next note of the piece, or the first of the current bar.

@@ -48,3 +48,18 @@ test "a rug's silence is as bad as a wrong note, unless a call covers it" {
   expect outcomes(House("P\nAC~D", Piece("CD"), 9), "ee") == "in_tune wrong"
   expect outcomes(House("P\nAC~D", Piece("CD"), 2), "eee") == "in_tune drowned in_tune"
 }
+
+test "the cat buys five steps of anything, and then the tune goes on" {
+  house = House("P\nAC&P\n##~~G~~DG", Piece("CDE"), 99)
+  expect outcomes(house, "eeseeeeee")
+    == "in_tune shoved modern modern modern modern modern in_tune wrong"
+}
+
+test "the cat won't move unless there are keys behind it" {
+  expect outcomes(House("P\nA&C\n#P", Piece("CDE"), 99), "e") == ""
+}
+
+test "a call during the spell doesn't make it longer" {
+  house = House("P\nA&P\n#~~~~~~", Piece("CDE"), 4)
+  expect outcomes(house, "eseeeee") == "shoved modern modern drowned modern modern wrong"
+}
