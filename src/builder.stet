@@ -33,13 +33,13 @@ fn attempt(day: Day, edit rng: Rng) -> House? {
   piece = day.piece()
   var drawing = ""
   for mark in day.plan.chars {
-    drawing.add(
-      if days.floor_marks.contains("{mark}") {
-        random_note(piece, edit rng).letter
-      } else {
-        "{mark}"
-      }
-    )
+    if days.floor_marks.contains("{mark}") {
+      drawing.add(random_note(piece, edit rng).letter)
+    } else if mark == days.loose_mark {
+      drawing.add(random_note(piece, edit rng).name)
+    } else {
+      drawing.push_char(mark)
+    }
   }
 
   var site = Site(House(drawing, piece, day.call_interval))
@@ -149,7 +149,8 @@ fn Site.tune_for(edit self, state: State, spot: Spot, intent: Intent) {
 }
 
 fn Site.retune(edit self, spot: Spot, note: Note) {
-  if @house.tile(spot) is :board(_) { @house.rows[spot.row][spot.column] = :board(note) }
+  edit tile = @house.rows[spot.row][spot.column]
+  if tile is :board(_) { tile = :board(note) } else if tile is :loose(_) { tile = :loose(note) }
 }
 
 // Retunes boards beside the route until no easy way is left. Returns false if one remains.

@@ -1,19 +1,21 @@
 // The week: each day's piece and floor plan.
 //
-// In a plan, # is a wall, P a keyboard, ~ a rug, & the cat and > the way out. Each room's floor is
-// drawn with its own mark, and the builder gives those boards their notes.
+// In a plan, # is a wall, P a keyboard, ~ a rug, & the cat, o a loose board and > the way out. Each
+// room's floor is drawn with its own mark, and the builder gives those boards their notes.
 import ./house { CallInterval }
 import ./music { Piece }
 
-pub table Day | title: Str      | score: Str    | plan: Str      | call_interval: CallInterval {
-  monday      | "Lightly Row"   | lightly_row   | monday_plan    | 7
-  tuesday     | "London Bridge" | london_bridge | tuesday_plan   | 7
-  wednesday   | "Ode to Joy"    | ode_to_joy    | wednesday_plan | 7
+pub table Day | title: Str         | score: Str    | plan: Str      | call_interval: CallInterval {
+  monday      | "Lightly Row"      | lightly_row   | monday_plan    | 7
+  tuesday     | "London Bridge"    | london_bridge | tuesday_plan   | 7
+  wednesday   | "Ode to Joy"       | ode_to_joy    | wednesday_plan | 7
+  thursday    | "Twinkle, Twinkle" | twinkle       | thursday_plan  | 9
 }
 
 pub fn Day.piece(self) -> Piece { Piece(@score) }
 
 pub const floor_marks = ".,:;_"
+pub const loose_mark: Char = 'o'
 
 const lightly_row = "GEE FDD CDEF GGG"
 
@@ -56,6 +58,22 @@ const wednesday_plan = """
   >;;;;~~~:P:::::::#
   #;;;;~~~:::::::::#
   ##################
+  """
+
+const twinkle = "CCGG AAG FFEE DDC GGFF EED GGFF EED CCGG AAG FFEE DDC"
+
+const thursday_plan = """
+  ########################
+  #P....#,,,o,,,,,o,,~,,,#
+  #......,,,oo,,,oo,,~,,,#
+  #......,,,,oo,oo,,,~,,,#
+  #.....#,,,,,ooo,,,,~,,,#
+  ####################,,,#
+  #;;o;;;;~~~::::::oo::::#
+  #;;oo;;;~~~P&:::::oo:::#
+  >;;;o;;;~~~::::::oo::::#
+  #;;oo;;;~~~:::::::oo:::#
+  ########################
   """
 
 test "each day's piece is longer than the last" {

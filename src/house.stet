@@ -14,7 +14,13 @@ pub fn Spot.toward(self, direction: Direction) -> Spot {
   Spot { column: @column + direction.across, row: @row + direction.down }
 }
 
-pub type Tile = wall | keys | way_out | board(Note) | rug
+pub type Tile =
+  | wall
+  | keys
+  | way_out
+  | board(Note)
+  | loose(Note)  // It sounds twice: once going down, and once coming up.
+  | rug
 
 pub type CallInterval = Int where it >= 2
 
@@ -41,6 +47,7 @@ fn tile_drawn_as(symbol: Char) -> Tile {
     'P' => :keys
     '>' => :way_out
     '~' | '&' => :rug
+    'a'..='g' => :loose(music.note_named(symbol))
     else => :board(music.note_named(symbol))
   }
 }

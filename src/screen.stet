@@ -40,19 +40,19 @@ fn legend(house: House, state: State) -> List<Text> {
   var entries: List<Text> = ["[ ] you"]
   if state.cat is not none { entries.push(" &  the cat") }
   for spot in house.spots() {
-    tile = house.tile(spot)
-    if meaning(tile) is some(words) { entries.push_unique(" {symbol(tile)}  {words}") }
+    if legend_entry(house.tile(spot)) is some(entry) { entries.push_unique(entry) }
   }
 
   entries
 }
 
-fn meaning(tile: Tile) -> Str? {
+fn legend_entry(tile: Tile) -> Str? {
   match tile {
     :wall | :board(_) => none
-    :keys => "the keys"
-    :way_out => "the way out"
-    :rug => "a silent rug"
+    :keys => " ♫  the keys"
+    :way_out => " >  the way out"
+    :loose(_) => "a-g sound twice"
+    :rug => " ~  a silent rug"
   }
 }
 
@@ -62,6 +62,7 @@ fn symbol(tile: Tile) -> Text {
     :keys => "♫"
     :way_out => ">"
     :board(note) => note.letter
+    :loose(note) => note.name
     :rug => "~"
   }
 }

@@ -43,7 +43,7 @@ pub fn landing(house: House, state: State, direction: Direction) -> Spot? {
   if state.cat == spot and house.tile(spot.toward(direction)) is not :keys { return none }
   match house.tile(spot) {
     :wall | :keys => none
-    :way_out | :board(_) | :rug => spot
+    :way_out | :board(_) | :loose(_) | :rug => spot
   }
 }
 
@@ -80,7 +80,7 @@ pub fn step(house: House, state: State, move: Move) -> Step? {
   claim if result is some(taken) and taken.outcome is not :outside {
     spot = taken.state.spot
     (taken.outcome is :wrong)
-      == (is_heard(state, spot) and not belongs(house, state.place, house.tile(spot)))
+      == (is_heard(state, spot) and not belongs(house.piece, state.place, house.tile(spot)))
   }
 
   claim if result is some(taken) and taken.outcome is :wrong { taken.state.place == music.top }
@@ -117,9 +117,19 @@ pub fn step(house: House, state: State, move: Move) -> Step? {
 fn listen(piece: Piece, from: Place, tile: Tile, intent: Intent) -> (Place, Outcome)? {
   require piece.has_place(from)
 
-  :board(note) = tile else return none
-  place = try piece.follow(from, note, intent)
-  (place, if place == piece.after(from) { :in_tune } else { :again })
+  (note, times) = match tile {
+    :board(note) => (note, 1)
+    :loose(note) => (note, 2)
+    else => return none
+  }
+
+  var place = try piece.follow(from, note, intent), straight_on = piece.after(from)
+  if times == 2 {
+    place = try piece.follow(place, note, :carry_on)
+    straight_on = piece.after(straight_on)
+  }
+
+  (place, if place == straight_on { :in_tune } else { :again })
 }
 
 // Neither the friends nor the cat hide a step onto this spot.
@@ -127,11 +137,18 @@ spec fn is_heard(state: State, spot: Spot) -> Bool {
   state.steps_to_call != 1 and state.modern_steps == 0 and state.cat != spot
 }
 
-// The tile sounds the next note of the piece, or the first of the current bar.
-spec fn belongs(house: House, place: Place, tile: Tile) -> Bool {
-  house.piece.has_place(place)
-    and tile is :board(note)
-    and (note == house.piece.next_note(place) or note == house.piece.bars[place.bar][0])
+// Each note that the tile sounds is the next one of the piece, or the first of the current bar.
+spec fn belongs(piece: Piece, place: Place, tile: Tile) -> Bool {
+  if not piece.has_place(place) { return false }
+  first = piece.bars[place.bar][0]
+  next = piece.after(place)
+  match tile {
+    :board(note) => note == first or note == piece.next_note(place)
+    :loose(note) => note == first
+      or (note == piece.next_note(place)
+        and (note == piece.next_note(next) or note == piece.bars[next.bar][0]))
+    else => false
+  }
 }
 
 // What a coming step has to sound like.

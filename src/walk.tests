@@ -63,3 +63,12 @@ test "a call during the spell doesn't make it longer" {
   house = House("P\nA&P\n#~~~~~~", Piece("CDE"), 4)
   expect outcomes(house, "eseeeee") == "shoved modern modern drowned modern modern wrong"
 }
+
+test "a loose board plays its note twice" {
+  expect outcomes(House("P\nAcgA", Piece("CCGG A"), 9), "eee") == "in_tune in_tune in_tune"
+  expect outcomes(House("P\nACd", Piece("CDE"), 9), "ee") == "in_tune wrong"
+}
+
+test "a loose board's second note can be a second try at the bar" {
+  expect outcomes(House("P\nAcD", Piece("CDE"), 9), "ee") == "again in_tune"
+}
