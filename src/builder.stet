@@ -70,7 +70,7 @@ fn distances_out(house: House) -> Map<Position, Int> {
   var leading_to = Map<Position, List<Position>>(), queue = Deque<(Position, Int)>()
   for spot in house.spots() {
     if house.tile(spot) is :way_out { queue.push_back((Position { spot, cat: none }, 0)) }
-    if house.tile(spot) is :wall | :keys { continue }
+    if house.tile(spot) is :wall | :keys | :wardrobe(_, _) { continue }
     for cat in [house.cat, none] {
       for direction in Direction.all {
         state = State { ..walk.start(house), spot, cat }

@@ -1,7 +1,8 @@
 // The week: each day's piece and floor plan.
 //
-// In a plan, # is a wall, P a keyboard, ~ a rug, & the cat, o a loose board and > the way out. Each
-// room's floor is drawn with its own mark, and the builder gives those boards their notes.
+// In a plan, # is a wall, P a keyboard, ~ a rug, & the cat, o a loose board, a digit a wardrobe and
+// > the way out. Each room's floor is drawn with its own mark, and the builder gives those boards
+// their notes.
 import ./house { CallInterval }
 import ./music { Piece }
 
@@ -10,6 +11,7 @@ pub table Day | title: Str         | score: Str    | plan: Str      | call_inter
   tuesday     | "London Bridge"    | london_bridge | tuesday_plan   | 7
   wednesday   | "Ode to Joy"       | ode_to_joy    | wednesday_plan | 7
   thursday    | "Twinkle, Twinkle" | twinkle       | thursday_plan  | 9
+  friday      | "Brahms's Lullaby" | lullaby       | friday_plan    | 9
 }
 
 pub fn Day.piece(self) -> Piece { Piece(@score) }
@@ -74,6 +76,24 @@ const thursday_plan = """
   >;;;o;;;~~~::::::oo::::#
   #;;oo;;;~~~:::::::oo:::#
   ########################
+  """
+
+const lullaby = "EEG EEG EGCB AAG DEFD DEF DFBA GBC CCC AFG ECFG AG CCC AFG ECFE DC"
+
+const friday_plan = """
+  #########1###2###########
+  #P....~....#:::::::~~~::#
+  #.....~....#:::#:::~~~::#
+  #.....~....#:::::&P~~~::#
+  #.....~....#:::::::~~~::3
+  #########################
+  #;;;;~;;;o;#,,,o,,,,,o,,#
+  >;;;;~;;;;;#,o,,,o,,,,,,#
+  ########;;;#,,,,,#,,,o,,#
+  #;;o;;;;;;;#,,o,,#,o,,,,#
+  3;;;;;o;;;;#,,,,,#,,,,,,#
+  #;;;;;;;;;;#,,,,,#,,,,,,#
+  #############2########1##
   """
 
 test "each day's piece is longer than the last" {

@@ -21,6 +21,7 @@ pub type Tile =
   | board(Note)
   | loose(Note)  // It sounds twice: once going down, and once coming up.
   | rug
+  | wardrobe(number: Char, twin: Spot)  // It leads through to its twin, and out the other side.
 
 pub type CallInterval = Int where it >= 2
 
@@ -36,28 +37,50 @@ pub data House {
 // Reads one of the game's own drawings, which has a character for each tile. The pupil starts
 // just south of the first piano.
 pub fn House.new(drawing: Str, take piece: Piece, call_interval: CallInterval) -> House {
-  rows = drawing.lines().map(line => line.char_list().map(symbol => tile_drawn_as(symbol)))
-  piano = find_symbol(drawing, 'P') else panic("every house has a piano")
-  House { rows, stool: piano.toward(:south), cat: find_symbol(drawing, '&'), piece, call_interval }
+  var rows = List<List<Tile>>()
+  for row, line in drawing.lines() {
+    var tiles = List<Tile>()
+    for column, symbol in line.char_list() {
+      tiles.push(tile_drawn_as(symbol, drawing, Spot { column, row }))
+    }
+
+    rows.push(tiles)
+  }
+
+  piano = spots_marked(drawing, 'P').first() else panic("every house has a piano")
+  House {
+    rows,
+    stool: piano.toward(:south),
+    cat: spots_marked(drawing, '&').first(),
+    piece,
+    call_interval,
+  }
 }
 
-fn tile_drawn_as(symbol: Char) -> Tile {
+fn tile_drawn_as(symbol: Char, drawing: Str, spot: Spot) -> Tile {
   match symbol {
     '#' => :wall
     'P' => :keys
     '>' => :way_out
     '~' | '&' => :rug
+    '1'..='9' => {
+      twin = spots_marked(drawing, symbol).first_where(other => other != spot)
+      :wardrobe(number: symbol, twin: twin else panic("wardrobes are drawn in pairs"))
+    }
     'a'..='g' => :loose(music.note_named(symbol))
     else => :board(music.note_named(symbol))
   }
 }
 
-fn find_symbol(drawing: Str, symbol: Char) -> Spot? {
+fn spots_marked(drawing: Str, symbol: Char) -> List<Spot> {
+  var spots = List<Spot>()
   for row, line in drawing.lines() {
-    if line.char_list().find(symbol) is some(column) { return Spot { column, row } }
+    for column, mark in line.char_list() {
+      if mark == symbol { spots.push(Spot { column, row }) }
+    }
   }
 
-  none
+  spots
 }
 
 pub fn House.has(self, spot: Spot) -> Bool {

@@ -52,6 +52,7 @@ fn legend_entry(tile: Tile) -> Str? {
     :keys => " ♫  the keys"
     :way_out => " >  the way out"
     :loose(_) => "a-g sound twice"
+    :wardrobe(_, _) => "1-3 wardrobes, in pairs"
     :rug => " ~  a silent rug"
   }
 }
@@ -63,6 +64,7 @@ fn symbol(tile: Tile) -> Text {
     :way_out => ">"
     :board(note) => note.letter
     :loose(note) => note.name
+    :wardrobe(number, _) => "{number}"
     :rug => "~"
   }
 }
@@ -96,9 +98,13 @@ fn gap_before(house: House, state: State, spot: Spot) -> Str {
 
 fn is_drawn_wall(house: House, spot: Spot) -> Bool { house.has(spot) and house.tile(spot) is :wall }
 
-// Joins a piece of wall to its neighbors. One that stands alone is furniture.
+// Joins a piece of wall to the walls and doors beside it. One that stands alone is furniture.
 fn wall_symbol(house: House, spot: Spot) -> Text {
-  joins = Direction.all.filter(direction => is_drawn_wall(house, spot.toward(direction)))
+  joins = Direction.all.filter(direction => {
+    next = spot.toward(direction)
+    is_drawn_wall(house, next) or house.tile(next) is :way_out | :wardrobe(_, _)
+  })
+
   match joins.map(direction => direction.letter).join("") {
     "" => symbol(:wall)
     "n" | "s" | "ns" => "│"

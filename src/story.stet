@@ -27,7 +27,8 @@ pub const help = """
   your friends: it can be anything, and the tune waits. Any other note sends the
   tune back to the top and brings Mother nearer. The third brings her in.
   Walk into the cat with keys behind it, and the next five steps, marked &, can be
-  anything too.
+  anything too. A small letter is a loose board, which sounds its note twice.
+  Step into a numbered wardrobe and you walk straight out of its twin.
   """
 
 pub const bump = "Something is in the way. You stop short, without a sound."

@@ -39,10 +39,11 @@ pub fn start(house: House) -> State {
 // Returns where a step in this direction would end, or none if something is in the way. The cat
 // only gives way if there are keys behind it.
 pub fn landing(house: House, state: State, direction: Direction) -> Spot? {
-  spot = state.spot.toward(direction)
+  ahead = state.spot.toward(direction)
+  spot = if house.tile(ahead) is :wardrobe(_, twin) { twin.toward(direction) } else { ahead }
   if state.cat == spot and house.tile(spot.toward(direction)) is not :keys { return none }
   match house.tile(spot) {
-    :wall | :keys => none
+    :wall | :keys | :wardrobe(_, _) => none
     :way_out | :board(_) | :loose(_) | :rug => spot
   }
 }

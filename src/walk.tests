@@ -72,3 +72,14 @@ test "a loose board plays its note twice" {
 test "a loose board's second note can be a second try at the bar" {
   expect outcomes(House("P\nAcD", Piece("CDE"), 9), "ee") == "again in_tune"
 }
+
+test "a wardrobe leads out of its twin in one step, and back again" {
+  house = House("P\nAC1\n1DE", Piece("CDE"), 9)
+  expect steps_along(house, "eew").map(taken => (taken.state.spot.column, taken.state.spot.row))
+    == [(1, 1), (1, 2), (1, 1)]
+  expect outcomes(house, "eew") == "in_tune in_tune again"
+}
+
+test "a wardrobe is in the way if its twin has a wall beyond it" {
+  expect outcomes(House("P\nA1\n#1#", Piece("CDE"), 9), "e") == ""
+}
