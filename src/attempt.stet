@@ -1,6 +1,7 @@
 // One try at sneaking out of one house, with Mother listening.
-import ./house { House }
+import ./house { Direction, House }
 import ./music
+import ./solver
 import ./walk { Move, Outcome, State }
 
 // Mother arrives on this wrong note.
@@ -10,8 +11,10 @@ pub type Attempt {
   pub readonly house: House,
   pub readonly state: State,
   pub readonly wrong_notes: Int = 0,
+  pub readonly past: List<State> = [],  // What can be undone, oldest first.
 }
   claim @house.piece.has_place(@state.place)
+  claim every state in @past { @house.piece.has_place(state.place) }
   claim 0 <= @wrong_notes <= patience
 
 pub fn Attempt.new(take house: House) -> Attempt {
@@ -33,7 +36,55 @@ pub fn Attempt.step(edit self, move: Move) -> Outcome? {
   claim @wrong_notes == old @wrong_notes + (if result is some(:wrong) { 1 } else { 0 })
 
   taken = try walk.step(@house, @state, move)
+  if taken.outcome is :wrong {
+    @wrong_notes += 1
+    @past.clear()  // Mother can't be made to unhear it.
+  } else {
+    @past.push(@state)
+  }
+
   @state = taken.state
-  if taken.outcome is :wrong { @wrong_notes += 1 }
   taken.outcome
+}
+
+// Takes back the last step. Returns false if there's none since the start or the last wrong note.
+pub fn Attempt.undo(edit self) -> Bool {
+  claim @wrong_notes == old @wrong_notes
+
+  @state = @past.pop() else return false
+  true
+}
+
+// Puts everything back as it was at the start, except Mother.
+pub fn Attempt.return_to_stool(edit self) {
+  claim @state == walk.start(old @house) and @house == old @house
+  claim @wrong_notes == old @wrong_notes
+
+  @past.clear()
+  @state = walk.start(@house)
+}
+
+pub type Hint =
+  | steps(List<Move>)  // These begin a quiet way out.
+  | undo(Int)          // There was still a quiet way this many steps ago.
+  | stool
+
+const steps_in_hint = 4
+
+pub fn Attempt.hint(self) -> Hint {
+  if solver.way_out(@house, @state) is some(moves) {
+    return :steps(moves.first_items(steps_in_hint))
+  }
+
+  match @past.find_last_where(state => solver.way_out(@house, state) is not none) {
+    some(index) => :undo(@past.size - index)
+    none => :stool
+  }
+}
+
+// Whether every step from here would be a wrong note.
+pub fn Attempt.is_cornered(self) -> Bool {
+  not Direction.all.any(direction => {
+    walk.step(@house, @state, Move { direction }) is some(taken) and taken.outcome is not :wrong
+  })
 }

@@ -3,12 +3,16 @@ import ./house { Direction }
 import ./music { Intent }
 import ./walk { Move }
 
-pub type Command = walk(List<Move>) | look | help | quit | unknown
+pub type Command = walk(List<Move>) | undo(Size) | stool | hint | look | help | quit | unknown
 
 pub fn parse(line: Str) -> Command {
   typed = line.trim().lower_ascii()
   match typed {
     "" | "look" | "l" => :look
+    "undo" => :undo(1)
+    _ if typed.chars.all(letter => letter == 'u') => :undo(typed.size)
+    "stool" => :stool
+    "hint" => :hint
     "help" | "h" | "?" => :help
     "quit" | "q" => :quit
     else => :walk(parse_moves(typed) else return :unknown)

@@ -13,3 +13,5 @@ test "a walk reads back as it's spelled" (first: Move, rest: List<Move>) {
   moves = [first] + rest
   expect parse(moves.map(move => move.spelling()).join("")) == :walk(moves)
 }
+
+expect parse("undo") == :undo(1) and parse("uuu") == :undo(3) and parse("ue") == :unknown

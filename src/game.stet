@@ -18,15 +18,27 @@ pub fn Game.opening(self) -> List<Text> { story.welcome(@week) + @day_opening() 
 fn Game.day_opening(self) -> List<Text> { story.morning(@day) + @view() }
 
 fn Game.view(self) -> List<Text> {
-  screen.draw(@attempt.house, @attempt.state) + [story.mother_line(@attempt.wrong_notes)]
+  var lines = screen.draw(@attempt.house, @attempt.state)
+  lines.push(story.mother_line(@attempt.wrong_notes))
+  if @attempt.is_cornered() {
+    lines.push(story.cornered(can_undo: not @attempt.past.is_empty()))
+  }
+
+  lines
 }
 
 pub fn Game.respond(edit self, command: Command) -> List<Text> {
   // Nothing moves until the pupil does.
-  claim if command is :look | :help | :unknown { identical(self, old self) }
+  claim if command is :look | :hint | :help | :unknown { identical(self, old self) }
 
   match command {
     :walk(moves) => @walk(moves)
+    :undo(count) => @undo(count) + @view()
+    :stool => {
+      @attempt.return_to_stool()
+      [story.back_at_stool] + @view()
+    }
+    :hint => [story.hint(@attempt.hint())] + @view()
     :look => @view()
     :help => story.help.lines().map(line => Text(line)) + [""] + @view()
     :unknown => ["Step with n, e, s or w, or type help. Nothing has moved."] + @view()
@@ -35,6 +47,14 @@ pub fn Game.respond(edit self, command: Command) -> List<Text> {
       [story.giving_up]
     }
   }
+}
+
+fn Game.undo(edit self, count: Size) -> List<Text> {
+  for _ in 0..count {
+    if not @attempt.undo() { return [story.nothing_to_undo] }
+  }
+
+  []
 }
 
 // Takes the steps in turn, and drops the rest at the first surprise.

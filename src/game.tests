@@ -36,7 +36,7 @@ test "being caught starts the same house afresh" {
 
 test "every reply that leaves the game going shows the coming notes and the next call" {
   var game = corridor("CGCD", "CD")
-  reply = game.type(each("", "help", "xyzzy", "n", "e", "ee"))
+  reply = game.type(each("", "help", "hint", "u", "stool", "xyzzy", "n", "e", "ee"))
   expect reply.contains("\nComing  ") and reply.contains("\nCall    ")
 }
 
@@ -50,4 +50,11 @@ test "a quiet week goes through every day, and ends" {
   }
 
   expect game.is_over
+}
+
+test "a dead end is pointed out, and undo leads back from it" {
+  var game = corridor("CDEB", "CD E F")
+  expect game.type("eee").contains("Every step from here would give you away. Try undo.")
+  expect game.type("uu").contains("A[C]D")
+  expect game.type("uu").contains(story.nothing_to_undo)
 }

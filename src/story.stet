@@ -1,5 +1,5 @@
 // Everything that the household and the narrator say. Lines fit in 80 columns.
-import ./attempt
+import ./attempt { Hint }
 import ./days { Day }
 
 pub fn welcome(week: Int) -> List<Text> {
@@ -19,6 +19,9 @@ pub const help = """
             A line stops early at a wall or a wrong note.
   r         before a step, as in re: I mean this note as the start of the bar.
             You only need it when that note is also the next one.
+  undo      take back a step (u for short, uuu for three), but not a wrong note
+  stool     scuttle back to the piano and begin again. Mother stays where she is.
+  hint      ask the portrait of Great-Aunt Maud, who used to do this herself
   look      show the house again (so does an empty line)
   quit      give in and practice
 
@@ -35,6 +38,25 @@ pub const bump = "Something is in the way. You stop short, without a sound."
 
 pub const giving_up =
   "You sit down and actually practice. Upstairs, your mother wonders what's wrong."
+
+pub const back_at_stool = "You scuttle back to the stool and take a breath."
+
+pub const nothing_to_undo =
+  "There's no more to take back. Type stool to begin again from the piano."
+
+pub fn cornered(can_undo: Bool) -> Text {
+  "Every step from here would give you away. Try {if can_undo { "undo" } else { "stool" }}."
+}
+
+pub fn hint(hint: Hint) -> Text {
+  advice = match hint {
+    :steps(moves) => "I always went {moves.map(move => move.spelling()).join(" ")}"
+    :undo(count) => "Not that way, child. Undo {count.with_noun("step", "steps")}"
+    :stool => "Hopeless from there. Back to the stool"
+  }
+
+  "Great-Aunt Maud's portrait murmurs: \"{advice}.\""
+}
 
 pub fn morning(day: Day) -> List<Text> { ["{day.name.upper_ascii()}: \"{day.title}\""] }
 
