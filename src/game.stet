@@ -3,11 +3,18 @@ import ./attempt { Attempt }
 import ./builder { Week }
 import ./command { Command }
 import ./days { Day }
+import ./remarks { Household, Topic }
 import ./screen
 import ./story
-import ./walk { Move }
+import ./walk { Move, Outcome, State }
 
-pub type Game { week: Week, day: Day, attempt: Attempt, pub readonly is_over: Bool = false }
+pub type Game {
+  week: Week,
+  day: Day,
+  attempt: Attempt,
+  household: Household = Household(),
+  pub readonly is_over: Bool = false,
+}
 
 pub fn Game.new(week: Week, day: Day) -> Game {
   Game { week, day, attempt: Attempt(builder.build(week, day)) }
@@ -59,20 +66,38 @@ fn Game.undo(edit self, count: Size) -> List<Text> {
 
 // Takes the steps in turn, and drops the rest at the first surprise.
 fn Game.walk(edit self, moves: [Move]) -> List<Text> {
+  var lines = List<Text>(), raised = Set<Topic>()
   for move in moves {
-    outcome = @attempt.step(move) else return [story.bump] + @view()
-    match outcome {
-      :in_tune | :again | :drowned | :shoved | :modern => {}
-      :wrong => return @after_wrong_note()
-      :outside => return @after_escape()
+    before = @attempt.state
+    outcome = @attempt.step(move) else return lines + [story.bump] + @view()
+    if outcome is :wrong { return lines + @after_wrong_note(before) }
+    if outcome is :outside { return lines + @after_escape() }
+
+    // A long walk gets one remark on each topic, so that the map stays on the screen.
+    if topic_of(outcome, before, @attempt.state) is some(topic) and not raised.has(topic) {
+      raised.add(topic)
+      lines.push(@household.remark(topic))
     }
   }
 
-  @view()
+  lines + @view()
 }
 
-fn Game.after_wrong_note(edit self) -> List<Text> {
-  shout = story.shout(@attempt.wrong_notes)
+fn topic_of(outcome: Outcome, before: State, after: State) -> Topic? {
+  if before.modern_steps == 1 { return :modern }
+  match outcome {
+    :drowned => :call
+    :again => :again
+    :shoved => :shove
+    :in_tune if after.place.bar != before.place.bar and after.place.bar % 3 == 2 => :progress
+    else => none
+  }
+}
+
+fn Game.after_wrong_note(edit self, before: State) -> List<Text> {
+  tile = @attempt.house.tile(@attempt.state.spot)
+  wanted = @attempt.house.piece.next_note(before.place)
+  shout = [story.mistake(tile, wanted)] + story.shout(@attempt.wrong_notes)
   if @attempt.is_caught() { @attempt = Attempt(@attempt.house) }
   shout + @view()
 }

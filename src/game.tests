@@ -15,6 +15,7 @@ fn Game.type(edit self, line: Str) -> Text { @respond(command.parse(line)).join(
 test "a line of steps stops at a wrong note, with a shout and footsteps" {
   var game = corridor("CGCD", "CD")
   reply = game.type("eeee")
+  expect reply.starts_with("The board groans out G, with the tune at D.")
   expect reply.contains("\"From the top!\" Footsteps on the stairs.")
   expect reply.contains("A C[G]C D") and reply.contains("Mother  on the stairs")
 }
@@ -57,4 +58,17 @@ test "a dead end is pointed out, and undo leads back from it" {
   expect game.type("eee").contains("Every step from here would give you away. Try undo.")
   expect game.type("uu").contains("A[C]D")
   expect game.type("uu").contains(story.nothing_to_undo)
+}
+
+test "the household remarks on a call and on a second try, once to a line" {
+  var game = corridor("CD", "CDE")
+  reply = game.type("eewewewewewewewewew")
+  expect reply.count("Under the window") == 1 and reply.count("Slowly, and get it right") == 1
+}
+
+test "the cat's performance has a beginning and an end" {
+  var game = game_in("#P\n#A&P\n##~~~~~\n#\n#\n#", "CD")
+  expect game.type("e").contains("You shove Czerny")
+  expect not game.type("seee").contains("Schoenberg")
+  expect game.type("e").contains("Schoenberg")
 }

@@ -1,6 +1,8 @@
 // Everything that the household and the narrator say. Lines fit in 80 columns.
 import ./attempt { Hint }
 import ./days { Day }
+import ./house { Tile }
+import ./music { Note }
 
 pub fn welcome(week: Int) -> List<Text> {
   [
@@ -70,6 +72,17 @@ pub fn mother_line(wrong_notes: Int) -> Text {
   "Mother  {place}"
 }
 
+// Says what was wrong with a step onto this tile.
+pub fn mistake(tile: Tile, wanted: Note) -> Text {
+  sound = match tile {
+    :board(note) => "The board groans out {note.letter}"
+    :loose(note) => "The loose board clatters {note.letter} {note.letter}"
+    else => "The rug makes no sound at all"
+  }
+
+  "{sound}, with the tune at {wanted.letter}."
+}
+
 pub fn shout(wrong_notes: Int) -> List<Text> {
   if wrong_notes == attempt.patience {
     return [
@@ -79,7 +92,8 @@ pub fn shout(wrong_notes: Int) -> List<Text> {
     ]
   }
 
-  ["\"From the top!\" Footsteps on the stairs."]
+  if wrong_notes == 1 { return ["\"From the top!\" Footsteps on the stairs."] }
+  ["\"From the top! I shan't tell you again.\" More footsteps, right to the bottom."]
 }
 
 pub fn escape(wrong_notes: Int) -> List<Text> {
