@@ -3,7 +3,7 @@
 // In a plan, # is a wall, P a keyboard, ~ a rug, & the cat, o a loose board, a digit a wardrobe and
 // > the way out. Each room's floor is drawn with its own mark, and the builder gives those boards
 // their notes.
-import ./house { CallInterval }
+import ./house { CallInterval, Spot }
 import ./music { Piece }
 
 pub table Day | title: Str         | score: Str    | plan: Str      | call_interval: CallInterval {
@@ -18,6 +18,12 @@ pub fn Day.piece(self) -> Piece { Piece(@score) }
 
 pub const floor_marks = ".,:;_"
 pub const loose_mark: Char = 'o'
+
+// Numbers the rooms by their floor marks, so the music room is 0. Rugs and loose boards have none.
+pub fn Day.room_at(self, spot: Spot) -> Int? {
+  line = try @plan.lines().get(spot.row)
+  floor_marks.find(try line.get(spot.column))
+}
 
 const lightly_row = "GEE FDD CDEF GGG"
 

@@ -3,6 +3,7 @@ import ./attempt { Attempt }
 import ./builder { Week }
 import ./command { Command }
 import ./days { Day }
+import ./diary { Mark }
 import ./remarks { Household, Topic }
 import ./screen
 import ./story
@@ -12,6 +13,9 @@ pub type Game {
   week: Week,
   day: Day,
   attempt: Attempt,
+  wrong_notes_today: Int = 0,
+  rooms_seen: Set<Int> = Set(),
+  marks: List<Mark> = [],  // One for each day that's finished.
   household: Household = Household(),
   pub readonly is_over: Bool = false,
 }
@@ -22,7 +26,7 @@ pub fn Game.new(week: Week, day: Day) -> Game {
 
 pub fn Game.opening(self) -> List<Text> { story.welcome(@week) + @day_opening() }
 
-fn Game.day_opening(self) -> List<Text> { story.morning(@day) + @view() }
+fn Game.day_opening(self) -> List<Text> { [diary.morning(@day)] + @view() }
 
 fn Game.view(self) -> List<Text> {
   var lines = screen.draw(@attempt.house, @attempt.state)
@@ -73,6 +77,8 @@ fn Game.walk(edit self, moves: [Move]) -> List<Text> {
     if outcome is :wrong { return lines + @after_wrong_note(before) }
     if outcome is :outside { return lines + @after_escape() }
 
+    if @enter_room() is some(description) { lines.push(description) }
+
     // A long walk gets one remark on each topic, so that the map stays on the screen.
     if topic_of(outcome, before, @attempt.state) is some(topic) and not raised.has(topic) {
       raised.add(topic)
@@ -81,6 +87,14 @@ fn Game.walk(edit self, moves: [Move]) -> List<Text> {
   }
 
   lines + @view()
+}
+
+// Returns a description if the pupil hasn't been in this room today.
+fn Game.enter_room(edit self) -> Text? {
+  room = try @day.room_at(@attempt.state.spot)
+  if room == 0 or @rooms_seen.has(room) { return none }
+  @rooms_seen.add(room)
+  diary.rooms(@day)[room - 1]
 }
 
 fn topic_of(outcome: Outcome, before: State, after: State) -> Topic? {
@@ -98,18 +112,22 @@ fn Game.after_wrong_note(edit self, before: State) -> List<Text> {
   tile = @attempt.house.tile(@attempt.state.spot)
   wanted = @attempt.house.piece.next_note(before.place)
   shout = [story.mistake(tile, wanted)] + story.shout(@attempt.wrong_notes)
+  @wrong_notes_today += 1
   if @attempt.is_caught() { @attempt = Attempt(@attempt.house) }
   shout + @view()
 }
 
 fn Game.after_escape(edit self) -> List<Text> {
-  escape = story.escape(@attempt.wrong_notes)
+  escape = diary.escape(@day, @attempt.wrong_notes)
+  @marks.push(Mark { day: @day, wrong_notes: @wrong_notes_today })
   tomorrow = Day.all.get(Int(@day) + 1) else {
     @is_over = true
-    return escape
+    return [escape, "", diary.report(@marks)]
   }
 
   @day = tomorrow
   @attempt = Attempt(builder.build(@week, tomorrow))
-  escape + [""] + @day_opening()
+  @wrong_notes_today = 0
+  @rooms_seen = Set()
+  [escape, ""] + @day_opening()
 }

@@ -47,7 +47,10 @@ test "a quiet week goes through every day, and ends" {
     expect game.day == day and not game.is_over
     moves = solver.way_out(game.attempt.house, game.attempt.state) else panic("no way out")
     reply = game.respond(:walk(moves)).join("\n")
-    expect reply.contains("nobody suspects") and not reply.contains("From the top")
+    expect reply.contains("Nobody suspects") and not reply.contains("From the top")
+    expect diary.rooms(day).all(description => reply.count(description) == 1)
+    expect reply.contains("Miss Pym's report") == (day is :friday)
+    expect reply.lines().all(line => line.char_count() <= 80)
   }
 
   expect game.is_over
@@ -71,4 +74,17 @@ test "the cat's performance has a beginning and an end" {
   expect game.type("e").contains("You shove Czerny")
   expect not game.type("seee").contains("Schoenberg")
   expect game.type("e").contains("Schoenberg")
+}
+
+test "the report remembers the wrong notes of a try that ended in being caught" {
+  var game = game_in("#P#\n>AGGG\n#\n#\n#\n#", "CD")
+  for _ in 0..3 { _ = game.type("e") }
+  _ = game.type("w")
+  expect game.marks == [Mark { day: :monday, wrong_notes: 3 }] and game.wrong_notes_today == 0
+}
+
+test "the opening and the help fit in 80 columns" {
+  var game = Game(999, :monday)
+  text = game.opening().join("\n") + "\n" + game.type("help")
+  expect text.lines().all(line => line.char_count() <= 80)
 }

@@ -1,6 +1,5 @@
-// Everything that the household and the narrator say. Lines fit in 80 columns.
+// What the narrator says on any day. Lines fit in 80 columns.
 import ./attempt { Hint }
-import ./days { Day }
 import ./house { Tile }
 import ./music { Note }
 
@@ -22,7 +21,7 @@ pub const help = """
   r         before a step, as in re: I mean this note as the start of the bar.
             You only need it when that note is also the next one.
   undo      take back a step (u for short, uuu for three), but not a wrong note
-  stool     scuttle back to the piano and begin again. Mother stays where she is.
+  stool     scuttle back to the piano and begin again. Mother stays put.
   hint      ask the portrait of Great-Aunt Maud, who used to do this herself
   look      show the house again (so does an empty line)
   quit      give in and practice
@@ -31,8 +30,8 @@ pub const help = """
   which takes you back to the start of the bar. A step marked * is drowned out by
   your friends: it can be anything, and the tune waits. Any other note sends the
   tune back to the top and brings Mother nearer. The third brings her in.
-  Walk into the cat with keys behind it, and the next five steps, marked &, can be
-  anything too. A small letter is a loose board, which sounds its note twice.
+  Walk into the cat with keys behind it, and the next five steps, marked &, can
+  be anything too. A small letter is a loose board, which sounds its note twice.
   Step into a numbered wardrobe and you walk straight out of its twin.
   """
 
@@ -59,8 +58,6 @@ pub fn hint(hint: Hint) -> Text {
 
   "Great-Aunt Maud's portrait murmurs: \"{advice}.\""
 }
-
-pub fn morning(day: Day) -> List<Text> { ["{day.name.upper_ascii()}: \"{day.title}\""] }
 
 pub fn mother_line(wrong_notes: Int) -> Text {
   place = match wrong_notes {
@@ -94,9 +91,4 @@ pub fn shout(wrong_notes: Int) -> List<Text> {
 
   if wrong_notes == 1 { return ["\"From the top!\" Footsteps on the stairs."] }
   ["\"From the top! I shan't tell you again.\" More footsteps, right to the bottom."]
-}
-
-pub fn escape(wrong_notes: Int) -> List<Text> {
-  if wrong_notes == 0 { return ["You're out, and nobody suspects a thing."] }
-  ["You're out, but there will be questions at supper."]
 }
