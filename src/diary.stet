@@ -4,7 +4,7 @@ import ./days { Day }
 pub fn morning(day: Day) -> Text {
   news = match day {
     :monday => """
-      Land on the first note under Coming. If it isn't there, the note under Again
+      Land on the first note of Coming. If it isn't there, the first note of Again
       takes you back to the start of the bar. On a step marked *, your friends are
       yelling, and you can tread anywhere.
       """

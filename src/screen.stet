@@ -1,5 +1,6 @@
 // Draws the house and the coming notes as lines of text.
 import ./house { Direction, House, Spot, Tile }
+import ./music { Piece, Place }
 import ./walk { State }
 
 // More than any call interval, so that the next call is always among them.
@@ -11,9 +12,18 @@ pub fn draw(house: House, state: State) -> List<Text> {
 
   lines + [
     "Coming  {coming(house, state)}",
-    "Again   {house.piece.again_note(state.place).letter} goes back to the start of bar {state.place.bar + 1}",
+    "Again   {again(house.piece, state.place)}",
     "Call    {next_call(state)}, then every {house.call_interval} steps",
   ]
+}
+
+// Shows the whole bar, since a pupil who goes back has to walk all of it.
+fn again(piece: Piece, place: Place) -> Text {
+  notes = piece.bars[place.bar].map(note => note.letter).join(" ")
+  first = piece.again_note(place)
+  needs_asking = piece.follow(place, first, :carry_on) != piece.follow(place, first, :go_back)
+  how = if needs_asking { ", if you type r before the step" } else { "" }
+  "{notes}  (bar {place.bar + 1} from its start{how})"
 }
 
 fn next_call(state: State) -> Text {

@@ -1,5 +1,4 @@
 import ./days { Day }
-import ./music { Piece, Place }
 
 const small_house = """
   #######
@@ -18,7 +17,7 @@ test "the map, the coming notes and the next call" {
      │ A B │ C D │
      └─────┴─────┘
     Coming  G E E | F * D D | C D * | G E E | F * D D | C D * | G E
-    Again   G goes back to the start of bar 1
+    Again   G E E  (bar 1 from its start)
     Call    * on step 5 from here, then every 5 steps
     """
 }
@@ -28,7 +27,7 @@ test "partway through a bar, just before a call" {
   place = Place { bar: 1, played: 2 }
   lines = draw(house, State { ..walk.start(house), place, steps_to_call: 1 })
   expect lines[5].starts_with("Coming  * D | C D | G * E E")
-  expect lines[6] == "Again   F goes back to the start of bar 2"
+  expect lines[6] == "Again   F D D  (bar 2 from its start)"
   expect lines[7] == "Call    * NOW: this step can be anything, then every 5 steps"
 }
 
@@ -43,4 +42,9 @@ test "the cat is on the map until it's shoved, and then among the coming notes" 
   lines = draw(house, shove.state)
   expect lines[1].contains("A[~]♫")
   expect lines[5].starts_with("Coming  & & * & & | C * D E")
+}
+
+test "it says when going back needs an r" {
+  expect again(Piece("CCG"), Place { bar: 0, played: 1 })
+    == "C C G  (bar 1 from its start, if you type r before the step)"
 }

@@ -26,7 +26,7 @@ pub const help = """
   look      show the house again (so does an empty line)
   quit      give in and practice
 
-  Each step must land on the first note under Coming, or on the note under Again,
+  Each step must land on the first note of Coming, or on the first note of Again,
   which takes you back to the start of the bar. A step marked * is drowned out by
   your friends: it can be anything, and the tune waits. Any other note sends the
   tune back to the top and brings Mother nearer. The third brings her in.
