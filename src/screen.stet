@@ -36,7 +36,8 @@ fn coming(house: House, state: State) -> Text {
   for beat in walk.forecast(house, state, steps_shown) {
     match beat {
       :note(note, starts_bar) => {
-        if starts_bar and not words.is_empty() { words.push("|") }
+        is_top = words.is_empty() and state.place == music.top
+        if starts_bar and not is_top { words.push("|") }
         words.push(note.letter)
       }
       :hidden(cover) => words.push(if cover is :drowned { "*" } else { "&" })

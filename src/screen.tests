@@ -48,3 +48,9 @@ test "it says when going back needs an r" {
   expect again(Piece("CCG"), Place { bar: 0, played: 1 })
     == "C C G  (bar 1 from its start, if you type r before the step)"
 }
+
+test "a bar line is shown even before the very next note, where a loose board depends on it" {
+  house = House(small_house, Piece("GEE FDD CD"), 5)
+  state = State { ..walk.start(house), place: Place { bar: 0, played: 3 } }
+  expect coming(house, state).starts_with("| F D D | C *")
+}

@@ -1,0 +1,153 @@
+// A player who knows only the help text reads each screen, and says what the next step will do.
+// The reading here shares no code with the game, so it checks that the screen tells the truth.
+import ./builder { Week }
+import ./days { Day }
+import ./command
+import ./game { Game }
+
+type Way = n | e | s | w
+
+type Screen {
+  map: List<List<Char>>,
+  coming: List<Text>,  // This includes the bar lines.
+  again: Text,
+  steps_to_call: Int,
+}
+
+fn words_after(label: Str, lines: [Str]) -> List<Text> {
+  line = lines.last_where(each => each.starts_with(label)) else panic("{label} isn't shown")
+  line.trim_prefix(label).words().map(word => Text(word))
+}
+
+fn read_screen(text: Str) -> Screen {
+  lines = text.lines()
+  top = lines.find_last_where(line => line.starts_with(" ┌")) else panic("there's no map")
+  bottom = lines.find_last_where(line => line.starts_with(" └")) else panic("there's no map")
+  width = (lines[top].char_list().find('┐') else panic("the map has no corner")) + 1
+  call = words_after("Call    ", lines)
+  Screen {
+    map: lines[top..bottom + 1].map(line => copy line.char_list()[..width]),
+    coming: words_after("Coming  ", lines),
+    again: words_after("Again   ", lines)[0],
+    steps_to_call: if call[1] == "NOW:" { 1 } else { call[3].to_int() else panic("no call") },
+  }
+}
+
+fn Screen.steps(self) -> List<Text> { @coming.filter(word => word != "|") }
+
+fn Screen.places_of(self, symbol: Char) -> List<(Int, Int)> {
+  var places = List<(Int, Int)>()
+  for y, row in @map {
+    for x, each in row {
+      if each == symbol { places.push((x, y)) }
+    }
+  }
+
+  places
+}
+
+fn Screen.pupil(self) -> (Int, Int) {
+  (x, y) = @places_of('[')[0]
+  (x + 1, y)
+}
+
+fn Screen.at(self, place: (Int, Int)) -> Char { @map[place.1][place.0] }
+
+fn beyond(place: (Int, Int), way: Way) -> (Int, Int) {
+  (x, y) = place
+  match way {
+    :n => (x, y - 1)
+    :e => (x + 2, y)
+    :s => (x, y + 1)
+    :w => (x - 2, y)
+  }
+}
+
+// Returns none if the way is blocked.
+fn Screen.target(self, way: Way) -> (Int, Int)? {
+  ahead = beyond(@pupil(), way)
+  match @at(ahead) {
+    '1'..='9' => beyond(@places_of(@at(ahead)).filter(place => place != ahead)[0], way)
+    '&' if @at(beyond(ahead, way)) == '♫' => ahead
+    'A'..='G' | 'a'..='g' | '~' | '>' => ahead
+    else => none
+  }
+}
+
+fn Screen.is_safe(self, symbol: Char) -> Bool {
+  letter = "{symbol}".upper_ascii()
+  if symbol == '&' or @steps()[0] == "*" or @steps()[0] == "&" or letter == @again { return true }
+  if letter != @steps()[0] { return false }
+  if symbol is 'A'..='G' { return true }
+
+  // A loose board's second note has to be the next one too, or start the same new bar again.
+  notes = @steps().filter(word => word != "*" and word != "&")
+  notes[1] == letter or @coming[0] == "|"
+}
+
+fn Game.type(edit self, line: Str) -> Text { @respond(command.parse(line)).join("\n") }
+
+// Takes one step, and checks the reply against what the screen had promised.
+fn check_step(edit game: Game, way: Way, goes_back: Bool) {
+  before = read_screen(game.type("look"))
+  expect before.steps().find("*") == before.steps_to_call - 1
+
+  reply = game.type("{if goes_back { "r" } else { "" }}{way.name}")
+  target = before.target(way) else {
+    expect read_screen(reply) == before
+    return
+  }
+
+  symbol = before.at(target)
+  expect reply.contains("From the top!") == (symbol != '>' and not before.is_safe(symbol))
+  if symbol == '>' or reply.contains("marched back") { return }
+
+  after = read_screen(reply)
+  expect after.pupil() == target
+  if before.steps_to_call > 1 { expect after.steps_to_call == before.steps_to_call - 1 }
+
+  first = before.steps()[0]
+  is_as_shown = first == "*" or first == "&" or (first == "{symbol}" and not goes_back)
+  if is_as_shown and symbol != '&' {
+    expect after.steps()[..after.steps().size - 1] == before.steps()[1..]
+  }
+}
+
+// Following hints takes the player deep into the house, where a stray step can try anything.
+type Turn = stray(Way, goes_back: Bool) | follow_hints(u8)
+
+fn follow_hint(edit game: Game) {
+  (_, advice) = game.type("hint").cut_text("I always went ")
+  some(route) = advice else {
+    _ = game.type("stool")
+    return
+  }
+
+  goes_back = route.starts_with("r")
+  way = Way.from_name(route.trim_prefix("r")[..1]) else panic("that's no direction")
+  check_step(edit game, way, goes_back)
+}
+
+test "every step does what the screen said it would" (week: Week, day: Day, turns: [Turn; 12]) {
+  var game = Game(week, day)
+  for turn in turns {
+    match turn {
+      :stray(way, goes_back) => if not game.is_over { check_step(edit game, way, goes_back) }
+      :follow_hints(count) => for _ in 0..count % 32 {
+        if not game.is_over { follow_hint(edit game) }
+      }
+    }
+  }
+}
+
+test "each step beside a whole week's way out does what the screen said it would" {
+  var game = Game(each(1, 2), :monday)
+  while not game.is_over {
+    for way in Way.all {
+      var stray = copy game
+      check_step(edit stray, way, goes_back: false)
+    }
+
+    follow_hint(edit game)
+  }
+}
