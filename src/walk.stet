@@ -86,6 +86,14 @@ pub fn step(house: House, state: State, move: Move) -> Step? {
 
   claim if result is some(taken) and taken.outcome is :wrong { taken.state.place == music.top }
 
+  // A right note moves the tune along just as it would on the piano.
+  claim if result is some(taken)
+      and is_heard(state, taken.state.spot)
+      and house.tile(taken.state.spot) is :board(note) {
+    taken.outcome is :wrong
+      or taken.state.place == house.piece.follow(state.place, note, move.intent)
+  }
+
   // The tune waits for a step that she doesn't hear.
   claim if result is some(taken) and not is_heard(state, taken.state.spot) {
     taken.state.place == state.place
@@ -159,9 +167,13 @@ pub type Beat = note(Note, starts_bar: Bool) | hidden(Outcome)
 pub fn forecast(house: House, from: State, count: Size) -> List<Beat> {
   require house.piece.has_place(from.place)
   claim result.size == count
+  claim if count > 0 { is_next_beat(house, from, result[0]) }
 
   var beats = List<Beat>(), state = from
-  for _ in 0..count {
+  for done in 0..count {
+    invariant beats.size == done and house.piece.has_place(state.place)
+    invariant if done == 0 { state == from } else { is_next_beat(house, from, beats[0]) }
+
     if state.cover() is some(cover) {
       beats.push(:hidden(cover))
     } else {
@@ -174,4 +186,20 @@ pub fn forecast(house: House, from: State, count: Size) -> List<Beat> {
   }
 
   beats
+}
+
+spec fn is_next_beat(house: House, state: State, beat: Beat) -> Bool {
+  house.piece.has_place(state.place) and match beat {
+    :note(note, _) => note == house.piece.next_note(state.place)
+    :hidden(_) => state.steps_to_call == 1 or state.modern_steps > 0
+  }
+}
+
+// A pupil who trusts the first beat of the forecast is never shouted at.
+pub proof fn forecast_is_safe(house: House, state: State, move: Move, count: Size) {
+  require house.piece.has_place(state.place), count > 0
+  claim if step(house, state, move) is some(taken) and taken.outcome is :wrong {
+    forecast(house, state, count)[0] is :note(shown, _)
+      and house.tile(taken.state.spot) != :board(shown)
+  }
 }
