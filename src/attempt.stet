@@ -76,10 +76,9 @@ pub fn Attempt.hint(self) -> Hint {
     return :steps(moves.first_items(steps_in_hint))
   }
 
-  match @past.find_last_where(state => solver.way_out(@house, state) is not none) {
-    some(index) => :undo(@past.size - index)
-    none => :stool
-  }
+  // The past is a chain of quiet steps, so the states that have a way out all come first.
+  hopeful = @past.partition_point(state => solver.way_out(@house, state) is not none)
+  if hopeful == 0 { :stool } else { :undo(@past.size - hopeful + 1) }
 }
 
 // Whether every step from here would be a wrong note.
