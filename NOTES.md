@@ -13,3 +13,15 @@
 5. The coming notes and the next call are always shown, and what's shown is true.
 6. Nothing moves until I do: a typing mistake, a question or a bump into a wall costs nothing.
 7. Each weekday's piece is longer than the last, and its house is stranger.
+
+## Other rules
+- A bar that's just been finished is still the one that you go back to, until the next bar has begun.
+- A note that's both the next one and the first of the bar carries on, unless the step has an `r`. An `r` never makes a right note wrong. On a loose board, it applies to the first of the two notes.
+- The step through the way out makes no sound, and is always safe.
+- Calls come every 7 steps, or every 9 from Thursday. Wrong notes and the cat don't shift them, so a call during the cat's music is wasted.
+- The step that shoves the cat is safe too. The cat then goes for good, and leaves the rug that it sat on.
+- A line with a typing mistake takes no steps at all. Steps left on a line after a wall, a wrong note or the way out are dropped.
+- `undo` and `stool` put back the calls and the cat, but never Mother. `undo` stops at a wrong note or a `stool`.
+- Being caught starts the same house again, with Mother upstairs. Saturday's report still counts those wrong notes. Hints and undos don't count against you.
+- No house can be left quietly without going back over a bar, or in fewer steps than its piece has notes.
+- Nothing is saved. The end of the input ends the game, as `quit` does.

@@ -9,8 +9,8 @@ pub fn morning(day: Day) -> Text {
       yelling, and you can tread anywhere.
       """
     :tuesday => """
-      Someone has put down rugs. A rug makes no sound, and Mother can hear no sound
-      from anywhere in the house. Cross while your friends are calling.
+      Someone has put down rugs. A rug makes no sound, and silence is what Mother
+      hears best. Cross while your friends are calling.
       """
     :wednesday => """
       The back carpet is too wide for any call. But Czerny the cat is asleep beside
