@@ -34,7 +34,7 @@ The other commands are `undo`, `stool`, `hint`, `look`, `help` and `quit`.
 
 ## What's proved, and what isn't
 Proved, for any house, and for calls that don't panic:
-- A step counts as wrong exactly when no call or cat hides it, and it's silent or sounds something other than the next note or the first of the bar. The tune then goes to the top, and Mother comes one stage nearer.
+- The step outside is never wrong. Any other counts as wrong exactly when no call or cat hides it, and it's silent or sounds something other than the next note or the first of the bar. The tune then goes to the top, and Mother comes one stage nearer.
 - A right note on an ordinary board moves the tune on by one note, or back to the start of the bar. A hidden step leaves the tune where it was.
 - Each step counts down to the next call, which hides that one step and starts the count again. Only a shove starts the cat's music, which runs down a step at a time.
 - A step that's blocked changes nothing. Nor do `look`, `hint`, `help` and a line that isn't understood. `undo` and `stool` don't move Mother.
