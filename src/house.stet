@@ -11,6 +11,14 @@ pub table Direction | letter: Str | across: Int | down: Int {
 pub data Spot { column: Int, row: Int }
 
 pub fn Spot.toward(self, direction: Direction) -> Spot {
+  // North is up the screen, and east is to the right.
+  claim match direction {
+    :north => result.column == @column and result.row == @row - 1
+    :east => result.column == @column + 1 and result.row == @row
+    :south => result.column == @column and result.row == @row + 1
+    :west => result.column == @column - 1 and result.row == @row
+  }
+
   Spot { column: @column + direction.across, row: @row + direction.down }
 }
 
@@ -89,6 +97,8 @@ pub fn House.has(self, spot: Spot) -> Bool {
 
 // Everything beyond the drawing is wall.
 pub fn House.tile(self, spot: Spot) -> Tile {
+  claim result == (@rows.get(spot.row)?.get(spot.column) else :wall)
+
   if @has(spot) { @rows[spot.row][spot.column] } else { :wall }
 }
 

@@ -33,12 +33,31 @@ pub type Outcome =
 pub data Step { state: State, outcome: Outcome }
 
 pub fn start(house: House) -> State {
+  claim result.spot == house.stool and result.cat == house.cat
+  claim result.place.bar == 0 and result.place.played == 0
+  claim result.steps_to_call == house.call_interval and result.modern_steps == 0
+
   State { spot: house.stool, place: music.top, steps_to_call: house.call_interval, cat: house.cat }
 }
 
 // Returns where a step in this direction would end, or none if something is in the way. The cat
 // only gives way if there are keys behind it.
 pub fn landing(house: House, state: State, direction: Direction) -> Spot? {
+  spec target = match house.tile(state.spot.toward(direction)) {
+    :wardrobe(_, twin) => twin.toward(direction)
+    else => state.spot.toward(direction)
+  }
+
+  // Nobody ends up in a wall, a piano or a wardrobe, or beyond the drawing.
+  claim if result is some(spot) {
+    spot == target and house.has(spot) and is_floor(house.tile(spot))
+  }
+
+  // Only the cat can keep the pupil off a piece of floor.
+  claim if is_floor(house.tile(target)) {
+    (result is none) == (state.cat == target and house.tile(target.toward(direction)) != :keys)
+  }
+
   ahead = state.spot.toward(direction)
   spot = if house.tile(ahead) is :wardrobe(_, twin) { twin.toward(direction) } else { ahead }
   if state.cat == spot and house.tile(spot.toward(direction)) is not :keys { return none }
@@ -47,6 +66,8 @@ pub fn landing(house: House, state: State, direction: Direction) -> Spot? {
     :way_out | :board(_) | :loose(_) | :rug => spot
   }
 }
+
+spec fn is_floor(tile: Tile) -> Bool { tile is :board(_) | :loose(_) | :rug | :way_out }
 
 // Returns what hides the next step from Mother, if anything does.
 pub fn State.cover(self) -> Outcome? {
