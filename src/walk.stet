@@ -115,6 +115,31 @@ pub fn step(house: House, state: State, move: Move) -> Step? {
       or taken.state.place == house.piece.follow(state.place, note, move.intent)
   }
 
+  // A loose board moves it along as two ordinary boards would, and an `r` is for the first.
+  claim if result is some(taken)
+      and is_heard(state, taken.state.spot)
+      and house.tile(taken.state.spot) is :loose(note)
+      and house.piece.follow(state.place, note, move.intent) is some(halfway) {
+    taken.outcome is :wrong or taken.state.place == house.piece.follow(halfway, note, :carry_on)
+  }
+
+  // A right step is in tune if it carries straight on, and otherwise it's a second try.
+  claim if result is some(taken) and taken.outcome is not :outside | :wrong {
+    spot = taken.state.spot
+    taken.outcome
+      == if state.cat == spot {
+        :shoved
+      } else if state.steps_to_call == 1 {
+        :drowned
+      } else if state.modern_steps > 0 {
+        :modern
+      } else if carries_on(house.piece, state.place, house.tile(spot), move.intent) {
+        :in_tune
+      } else {
+        :again
+      }
+  }
+
   // The tune waits for a step that she doesn't hear.
   claim if result is some(taken) and not is_heard(state, taken.state.spot) {
     taken.state.place == state.place
@@ -153,13 +178,14 @@ fn listen(piece: Piece, from: Place, tile: Tile, intent: Intent) -> (Place, Outc
     else => return none
   }
 
-  var place = try piece.follow(from, note, intent), straight_on = piece.after(from)
+  first = try piece.follow(from, note, intent)
+  var place = first, is_straight_on = first == piece.after(from)
   if times == 2 {
-    place = try piece.follow(place, note, :carry_on)
-    straight_on = piece.after(straight_on)
+    place = try piece.follow(first, note, :carry_on)
+    is_straight_on = is_straight_on and place == piece.after(first)
   }
 
-  (place, if place == straight_on { :in_tune } else { :again })
+  (place, if is_straight_on { :in_tune } else { :again })
 }
 
 // Neither the friends nor the cat hide a step onto this spot.
@@ -179,6 +205,16 @@ spec fn belongs(piece: Piece, place: Place, tile: Tile) -> Bool {
         and (note == piece.next_note(next) or note == piece.bars[next.bar][0]))
     else => false
   }
+}
+
+// The tile sounds just the coming notes, and the pupil doesn't take them for the start of the bar.
+spec fn carries_on(piece: Piece, place: Place, tile: Tile, intent: Intent) -> Bool {
+  if not piece.has_place(place) { return false }
+  note = piece.next_note(place)
+  next = piece.after(place)
+  asks_to_go_back = intent is :go_back and note == piece.bars[place.bar][0]
+  if asks_to_go_back and (next.bar != place.bar or next.played != 1) { return false }
+  tile == :board(note) or (tile == :loose(note) and note == piece.next_note(next))
 }
 
 // What a coming step has to sound like.

@@ -73,6 +73,10 @@ test "a loose board's second note can be a second try at the bar" {
   expect outcomes(House("P\nAcD", Piece("CDE"), 9), "ee") == "again in_tune"
 }
 
+test "a second try is one even if it ends where playing on would have" {
+  expect outcomes(House("P\nACc", Piece("CD"), 9), "ee") == "in_tune again"
+}
+
 test "a wardrobe leads out of its twin in one step, and back again" {
   house = House("P\nAC1\n1DE", Piece("CDE"), 9)
   expect steps_along(house, "eew").map(taken => (taken.state.spot.column, taken.state.spot.row))
