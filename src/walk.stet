@@ -5,11 +5,14 @@ import ./music { Intent, Note, Piece, Place }
 // How many steps the cat's modern music lasts, after the one that shoves it.
 pub const spell = 5
 
+// 1 means that the friends will call during the very next step.
+type Countdown = Int where it >= 1
+
 // All that a step can change, apart from Mother's suspicion.
 pub data State {
   spot: Spot,
   place: Place,
-  steps_to_call: Int,      // 1 means that the friends will call during the very next step.
+  steps_to_call: Countdown,
   cat: Spot?,              // This is none once the cat has been shoved.
   modern_steps: Size = 0,  // What's left of the spell.
 }
@@ -224,12 +227,15 @@ pub type Beat = note(Note, starts_bar: Bool) | hidden(Outcome)
 pub fn forecast(house: House, from: State, count: Size) -> List<Beat> {
   require house.piece.has_place(from.place)
   claim result.size == count
-  claim if count > 0 { is_next_beat(house, from, result[0]) }
+  claim every index in 0..count { is_beat(house, from, index, result[index]) }
 
   var beats = List<Beat>(), state = from
   for done in 0..count {
     invariant beats.size == done and house.piece.has_place(state.place)
-    invariant if done == 0 { state == from } else { is_next_beat(house, from, beats[0]) }
+    invariant every index in 0..done { is_beat(house, from, index, beats[index]) }
+    invariant state.place == place_after(house, from, done)
+    invariant state.steps_to_call == wait_after(house, from, done)
+    invariant state.modern_steps == max(from.modern_steps - done, 0)
 
     if state.cover() is some(cover) {
       beats.push(:hidden(cover))
@@ -245,11 +251,29 @@ pub fn forecast(house: House, from: State, count: Size) -> List<Beat> {
   beats
 }
 
-spec fn is_next_beat(house: House, state: State, beat: Beat) -> Bool {
-  house.piece.has_place(state.place) and match beat {
-    :note(note, _) => note == house.piece.next_note(state.place)
-    :hidden(_) => state.steps_to_call == 1 or state.modern_steps > 0
-  }
+// Whether `beat` is right for the step that comes after `steps` others.
+spec fn is_beat(house: House, from: State, steps: Int, beat: Beat) -> Bool {
+  if wait_after(house, from, steps) == 1 { return beat == :hidden(:drowned) }
+  if steps < from.modern_steps { return beat == :hidden(:modern) }
+  place = place_after(house, from, steps)
+  house.piece.has_place(place)
+    and beat is :note(note, starts_bar)
+    and note == house.piece.next_note(place)
+    and starts_bar == (place.played == 0 or place.played == house.piece.bars[place.bar].size)
+}
+
+// What's left of the wait for a call after this many steps. Calls come at regular intervals.
+spec fn wait_after(house: House, from: State, steps: Int) -> Int {
+  if steps < from.steps_to_call { return from.steps_to_call - steps }
+  house.call_interval - (steps - from.steps_to_call) % house.call_interval
+}
+
+// Where the tune has got to after this many steps. It moves on a note for each one that's heard.
+spec fn place_after(house: House, from: State, steps: Int) -> Place {
+  if steps <= 0 { return from.place }
+  place = place_after(house, from, steps - 1)
+  is_hidden = wait_after(house, from, steps - 1) == 1 or steps <= from.modern_steps
+  if is_hidden or not house.piece.has_place(place) { place } else { house.piece.after(place) }
 }
 
 // A pupil who trusts the first beat of the forecast is never shouted at.
@@ -259,4 +283,42 @@ pub proof fn forecast_is_safe(house: House, state: State, move: Move, count: Siz
     forecast(house, state, count)[0] is :note(shown, _)
       and house.tile(taken.state.spot) != :board(shown)
   }
+}
+
+// Once the pupil has played the first beat, the others each move up by one. So each comes first in
+// its turn, and the whole forecast can be trusted. Only shoving the cat changes it.
+pub proof fn forecast_comes_true(house: House, state: State, direction: Direction, count: Size) {
+  require house.piece.has_place(state.place), count > 0
+  claim if step(house, state, Move { direction }) is some(taken)
+      and taken.outcome is not :shoved | :outside {
+    shown = forecast(house, state, count)
+    is_as_shown = match shown[0] {
+      :note(note, _) => house.tile(taken.state.spot) == :board(note)
+      :hidden(_) => true
+    }
+
+    not is_as_shown or forecast(house, taken.state, count - 1) == shown[1..]
+  }
+
+  if step(house, state, Move { direction }) is some(taken)
+      and taken.outcome is not :shoved | :outside
+      and taken.state.place == place_after(house, state, 1) {
+    prove every steps in 0..count {
+      place_after(house, taken.state, steps) == place_after(house, state, steps + 1)
+        and wait_after(house, taken.state, steps) == wait_after(house, state, steps + 1)
+    } by {
+      one_step_later(house, state, taken.state, steps)
+    }
+  }
+}
+
+proof fn one_step_later(house: House, from: State, next: State, steps: Int) {
+  require steps >= 0
+  require next.place == place_after(house, from, 1)
+  require next.steps_to_call == wait_after(house, from, 1)
+  require next.modern_steps == max(from.modern_steps - 1, 0)
+  claim wait_after(house, next, steps) == wait_after(house, from, steps + 1)
+  claim place_after(house, next, steps) == place_after(house, from, steps + 1)
+
+  if steps > 0 { one_step_later(house, from, next, steps - 1) }
 }
