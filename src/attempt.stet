@@ -16,14 +16,24 @@ pub type Attempt {
   claim @house.piece.has_place(@state.place)
   claim every state in @past { @house.piece.has_place(state.place) }
   claim 0 <= @wrong_notes <= patience
+  // The next call is never more than one interval away.
+  claim @state.steps_to_call <= @house.call_interval
+  claim every state in @past { state.steps_to_call <= @house.call_interval }
 
 pub fn Attempt.new(take house: House) -> Attempt {
   claim result.wrong_notes == 0 and result.state.place == music.top
+  claim result.house == old house
+    and result.state == walk.start(old house)
+    and result.past.is_empty()
 
   Attempt { state: walk.start(house), house }
 }
 
-pub fn Attempt.is_caught(self) -> Bool { @wrong_notes == patience }
+pub fn Attempt.is_caught(self) -> Bool {
+  claim result == (@wrong_notes >= 3)
+
+  @wrong_notes == patience
+}
 
 // Returns none if something is in the way.
 pub fn Attempt.step(edit self, move: Move) -> Outcome? {
@@ -34,6 +44,12 @@ pub fn Attempt.step(edit self, move: Move) -> Outcome? {
   }
 
   claim @wrong_notes == old @wrong_notes + (if result is some(:wrong) { 1 } else { 0 })
+  claim @house == old @house
+
+  // Every step can be taken back, until there's a wrong note.
+  claim if result is some(outcome) {
+    if outcome is :wrong { @past.is_empty() } else { @past == old @past + [old @state] }
+  }
 
   taken = try walk.step(@house, @state, move)
   if taken.outcome is :wrong {
@@ -49,7 +65,9 @@ pub fn Attempt.step(edit self, move: Move) -> Outcome? {
 
 // Takes back the last step. Returns false if there's none since the start or the last wrong note.
 pub fn Attempt.undo(edit self) -> Bool {
-  claim @wrong_notes == old @wrong_notes
+  claim @wrong_notes == old @wrong_notes and @house == old @house
+  claim result == not (old @past).is_empty()
+  claim if result { @past + [@state] == old @past } else { identical(self, old self) }
 
   @state = @past.pop() else return false
   true
@@ -58,7 +76,7 @@ pub fn Attempt.undo(edit self) -> Bool {
 // Puts everything back as it was at the start, except Mother.
 pub fn Attempt.return_to_stool(edit self) {
   claim @state == walk.start(old @house) and @house == old @house
-  claim @wrong_notes == old @wrong_notes
+  claim @wrong_notes == old @wrong_notes and @past.is_empty()
 
   @past.clear()
   @state = walk.start(@house)
@@ -83,6 +101,13 @@ pub fn Attempt.hint(self) -> Hint {
 
 // Whether every step from here would be a wrong note.
 pub fn Attempt.is_cornered(self) -> Bool {
+  // An `r` wouldn't help either.
+  claim if result {
+    every move: Move {
+      if walk.step(@house, @state, move) is some(taken) { taken.outcome is :wrong }
+    }
+  }
+
   not Direction.all.any(direction => {
     walk.step(@house, @state, Move { direction }) is some(taken) and taken.outcome is not :wrong
   })

@@ -41,6 +41,14 @@ fn Game.view(self) -> List<Text> {
 pub fn Game.respond(edit self, command: Command) -> List<Text> {
   // Nothing moves until the pupil does.
   claim if command is :look | :hint | :help | :unknown { identical(self, old self) }
+  claim if command is :quit { identical(self, Game { ..old self, is_over: true }) }
+
+  // Going back moves the pupil, the calls and the cat. It never moves Mother or mends the report.
+  claim if command is :undo(_) | :stool { only_pupil_moved(old self, self) }
+  claim if command is :undo(count) { is_undone(old @attempt, @attempt, count) }
+  claim if command is :stool {
+    @attempt.state == walk.start(@attempt.house) and @attempt.past.is_empty()
+  }
 
   match command {
     :walk(moves) => @walk(moves)
@@ -60,8 +68,25 @@ pub fn Game.respond(edit self, command: Command) -> List<Text> {
   }
 }
 
+// Mother, the house, the day and the report are all as they were.
+spec fn only_pupil_moved(before: Game, after: Game) -> Bool {
+  identical(after, Game { ..before, attempt: after.attempt })
+    and after.attempt.house == before.attempt.house
+    and after.attempt.wrong_notes == before.attempt.wrong_notes
+}
+
+// The last `count` steps have been taken back, or as many of them as could be.
+spec fn is_undone(before: Attempt, after: Attempt, count: Int) -> Bool {
+  kept = max(before.past.size - max(count, 0), 0)
+  after.past == before.past[..kept] and after.state == (before.past.get(kept) else before.state)
+}
+
 fn Game.undo(edit self, count: Size) -> List<Text> {
-  for _ in 0..count {
+  claim only_pupil_moved(old self, self) and is_undone(old @attempt, @attempt, count)
+
+  for done in 0..count {
+    invariant only_pupil_moved(old self, self) and is_undone(old @attempt, @attempt, done)
+
     if not @attempt.undo() { return [story.nothing_to_undo] }
   }
 

@@ -63,6 +63,14 @@ test "a dead end is pointed out, and undo leads back from it" {
   expect game.type("uu").contains(story.nothing_to_undo)
 }
 
+test "undo and stool leave Mother where she is, and the wrong note on the report" {
+  var game = corridor("GCD", "CD")
+  _ = game.type("e")
+  _ = game.type("ee")
+  expect game.type(each("undo", "uuuu", "stool")).contains("Mother  on the stairs")
+  expect game.attempt.wrong_notes == 1 and game.wrong_notes_today == 1
+}
+
 test "the household remarks on a call and on a second try, once to a line" {
   var game = corridor("CD", "CDE")
   reply = game.type("eewewewewewewewewew")
