@@ -5,6 +5,7 @@ import ./command { Command }
 import ./days { Day }
 import ./diary { Mark }
 import ./remarks { Household, Topic }
+import ./route
 import ./screen
 import ./story
 import ./walk { Move, Outcome, State }
@@ -21,7 +22,23 @@ pub type Game {
 }
 
 pub fn Game.new(week: Week, day: Day) -> Game {
+  claim result.week == week and result.day == day and result.marks.is_empty() and not result.is_over
+  claim is_morning(result)
+
   Game { week, day, attempt: Attempt(builder.build(week, day)) }
+}
+
+// The pupil is at the stool of today's house, with a clean record for the day.
+spec fn is_morning(game: Game) -> Bool {
+  game.attempt.house == builder.build(game.week, game.day)
+    and is_fresh(game.attempt)
+    and game.wrong_notes_today == 0
+}
+
+spec fn is_fresh(attempt: Attempt) -> Bool {
+  attempt.state == walk.start(attempt.house)
+    and attempt.wrong_notes == 0
+    and attempt.past.is_empty()
 }
 
 pub fn Game.opening(self) -> List<Text> { story.welcome(@week) + @day_opening() }
@@ -41,6 +58,7 @@ fn Game.view(self) -> List<Text> {
 pub fn Game.respond(edit self, command: Command) -> List<Text> {
   // Nothing moves until the pupil does.
   claim if command is :look | :hint | :help | :unknown { identical(self, old self) }
+  claim if command is :walk(moves) { has_walked(old self, self, moves) }
   claim if command is :quit { identical(self, Game { ..old self, is_over: true }) }
 
   // Going back moves the pupil, the calls and the cat. It never moves Mother or mends the report.
@@ -93,10 +111,63 @@ fn Game.undo(edit self, count: Size) -> List<Text> {
   []
 }
 
+// All that a line of steps does to the game, apart from what has been said.
+spec fn has_walked(before: Game, after: Game, moves: [Move]) -> Bool {
+  line = route.walked(before.attempt.house, before.attempt.state, moves)
+  if line.trail.is_empty() { return identical(after, before) }
+  match line.ending {
+    :indoors | :blocked => is_same_day(before, after)
+      and after.attempt.state == line.state
+      and after.attempt.past == before.attempt.past + line.trail
+      and after.attempt.wrong_notes == before.attempt.wrong_notes
+      and after.wrong_notes_today == before.wrong_notes_today
+    :wrong => is_same_day(before, after)
+      and after.wrong_notes_today == before.wrong_notes_today + 1
+      and if before.attempt.wrong_notes == 2 {
+        is_fresh(after.attempt)
+      } else {
+        after.attempt.state == line.state
+          and after.attempt.past.is_empty()
+          and after.attempt.wrong_notes == before.attempt.wrong_notes + 1
+      }
+    :outside => is_day_done(before, after)
+  }
+}
+
+spec fn is_same_day(before: Game, after: Game) -> Bool {
+  after.week == before.week
+    and after.day == before.day
+    and after.attempt.house == before.attempt.house
+    and after.marks == before.marks
+    and after.is_over == before.is_over
+}
+
+// The day's wrong notes are on the report, and it's the next morning or the end of the week.
+spec fn is_day_done(before: Game, after: Game) -> Bool {
+  mark = Mark { day: before.day, wrong_notes: before.wrong_notes_today }
+  if after.week != before.week or after.marks != before.marks + [mark] { return false }
+  if before.day is :friday { return after.is_over }
+  Int(after.day) == Int(before.day) + 1 and is_morning(after) and after.is_over == before.is_over
+}
+
 // Takes the steps in turn, and drops the rest at the first surprise.
 fn Game.walk(edit self, moves: [Move]) -> List<Text> {
+  claim has_walked(old self, self, moves)
+
+  spec whole = route.walked(@attempt.house, @attempt.state, moves)
   var lines = List<Text>(), raised = Set<Topic>()
-  for move in moves {
+  for done, move in moves {
+    invariant if done == 0 { identical(self, old self) }
+    invariant is_same_day(old self, self) and @wrong_notes_today == old @wrong_notes_today
+    invariant @attempt.wrong_notes == old @attempt.wrong_notes
+    invariant @attempt.past.size == (old @attempt.past).size + done
+    invariant {
+      rest = route.walked(@attempt.house, @attempt.state, moves[done..])
+      rest.ending == whole.ending
+        and rest.state == whole.state
+        and @attempt.past + rest.trail == old @attempt.past + whole.trail
+    }
+
     before = @attempt.state
     outcome = @attempt.step(move) else return lines + [story.bump] + @view()
     if outcome is :wrong { return lines + @after_wrong_note(before) }

@@ -26,6 +26,21 @@ test "a line of steps stops at a wall" {
   expect reply.contains(story.bump) and reply.contains("A[C]D")
 }
 
+test "a bump costs nothing, even with Mother on the stairs" {
+  var game = corridor("GCD", "CD")
+  _ = game.type("e")
+  _ = game.type("e")
+  before = game
+  expect game.type(each("n", "ne", "rs")).contains(story.bump)
+  expect game == before
+}
+
+test "steps after the way out aren't taken in tomorrow's house" {
+  var game = game_in("#P#\n>A#\n#\n#\n#\n#", "CD")
+  _ = game.type("weee")
+  expect game.attempt == Game(1, :tuesday).attempt
+}
+
 test "being caught starts the same house afresh" {
   var game = corridor("GGG", "CD")
   fresh = game.attempt
