@@ -31,6 +31,19 @@ pub spec fn walked(house: House, from: State, moves: [Move]) -> Walked {
   Walked { ..rest, trail: [from] + rest.trail }
 }
 
+// The moves lead outside, with no wrong note on the way.
+pub spec fn escapes(house: House, from: State, moves: [Move]) -> Bool {
+  walked(house, from, moves).ending is :outside
+}
+
+// One of the steps that are taken goes back to the start of a bar.
+pub spec fn goes_back(house: House, from: State, moves: [Move]) -> Bool {
+  if moves.size == 0 { return false }
+  taken = try_step(house, from, moves[0]) else return false
+  if taken.outcome is :wrong | :outside { return false }
+  taken.outcome is :again or goes_back(house, taken.state, moves[1..])
+}
+
 pub spec fn try_step(house: House, from: State, move: Move) -> walk.Step? {
   if house.piece.has_place(from.place) { walk.step(house, from, move) } else { none }
 }
