@@ -6,6 +6,7 @@ import random { Rng }
 import ./days { Day }
 import ./house { Direction, House, Spot }
 import ./music { Intent, Note, Piece }
+import ./route
 import ./solver
 import ./walk { Move, State }
 
@@ -21,6 +22,8 @@ const max_retunings = 60
 pub fn build(week: Week, day: Day) -> House {
   // Every house has a way out that arouses no suspicion.
   claim any moves: List<Move> { solver.escapes_quietly(result, walk.start(result), moves) }
+  claim any moves: List<Move> { route.escapes(result, walk.start(result), moves) }
+  claim is_hard(result)
 
   var rng = random.stream(week, Int(day))
   loop {
@@ -29,7 +32,19 @@ pub fn build(week: Week, day: Day) -> House {
   }
 }
 
+// Every quiet way out goes back over a bar, and has at least as many steps as the piece has notes.
+spec fn is_hard(house: House) -> Bool {
+  from = walk.start(house)
+  every moves: List<Move> {
+    if route.escapes(house, from, moves) {
+      route.goes_back(house, from, moves) and moves.size >= house.piece.bars.sum(bar => bar.size)
+    }
+  }
+}
+
 fn attempt(day: Day, edit rng: Rng) -> House? {
+  claim if result is some(house) { is_hard(house) }
+
   piece = day.piece()
   var drawing = ""
   for mark in day.plan.chars {
@@ -155,6 +170,8 @@ fn Site.retune(edit self, spot: Spot, note: Note) {
 
 // Retunes boards beside the route until no easy way is left. Returns false if one remains.
 fn Site.spoil_easy_ways(edit self, edit rng: Rng) -> Bool {
+  claim if result { is_hard(@house) }
+
   for _ in 0..max_retunings {
     moves = easy_way(@house) else return true
     spare = heard_spots(@house, moves).filter(spot => not @route.has(spot))
@@ -167,6 +184,8 @@ fn Site.spoil_easy_ways(edit self, edit rng: Rng) -> Bool {
 
 // A way is too easy if it never tries a bar again, or has fewer steps than the piece has notes.
 fn easy_way(house: House) -> List<Move>? {
+  claim if result is none { is_hard(house) }
+
   from = walk.start(house)
   if solver.way_out(house, from, :straight_through) is some(moves) { return moves }
   moves = try solver.way_out(house, from)
