@@ -4,7 +4,7 @@
 // easier way out is spoiled. An attempt that goes badly is thrown away.
 import random { Rng }
 import ./days { Day }
-import ./house { Direction, House, Spot }
+import ./house { Direction, House, Spot, Tile }
 import ./music { Intent, Note, Piece }
 import ./route
 import ./solver
@@ -24,10 +24,12 @@ pub fn build(week: Week, day: Day) -> House {
   claim any moves: List<Move> { solver.escapes_quietly(result, walk.start(result), moves) }
   claim any moves: List<Move> { route.escapes(result, walk.start(result), moves) }
   claim is_hard(result)
+  claim is_retuned(day.untuned_house(), result)
 
+  untuned = day.untuned_house()
   var rng = random.stream(week, Int(day))
   loop {
-    house = attempt(day, edit rng) else continue
+    house = attempt(untuned, edit rng) else continue
     if solver.way_out(house, walk.start(house)) is not none { return house }
   }
 }
@@ -42,22 +44,34 @@ spec fn is_hard(house: House) -> Bool {
   }
 }
 
-fn attempt(day: Day, edit rng: Rng) -> House? {
-  claim if result is some(house) { is_hard(house) }
+// The houses differ in nothing but the notes of their boards.
+spec fn is_retuned(before: House, after: House) -> Bool {
+  after == House { ..before, rows: after.rows }
+    and after.rows.size == before.rows.size
+    and (every row in 0..before.rows.size { after.rows[row].size == before.rows[row].size })
+    and (every spot: Spot { is_same_kind(before.tile(spot), after.tile(spot)) })
+}
 
-  piece = day.piece()
-  var drawing = ""
-  for mark in day.plan.chars {
-    if days.floor_marks.contains("{mark}") {
-      drawing.add(random_note(piece, edit rng).letter)
-    } else if mark == days.loose_mark {
-      drawing.add(random_note(piece, edit rng).name)
-    } else {
-      drawing.push_char(mark)
+spec fn is_same_kind(before: Tile, after: Tile) -> Bool {
+  match before {
+    :board(_) => after is :board(_)
+    :loose(_) => after is :loose(_)
+    else => after == before
+  }
+}
+
+fn attempt(untuned: House, edit rng: Rng) -> House? {
+  claim if result is some(house) { is_hard(house) and is_retuned(untuned, house) }
+
+  var site = Site(untuned)
+  for spot in untuned.spots() {
+    invariant is_retuned(untuned, site.house)
+
+    if untuned.tile(spot) is :board(_) | :loose(_) {
+      site.retune(spot, random_note(untuned.piece, edit rng))
     }
   }
 
-  var site = Site(House(drawing, piece, day.call_interval))
   if not site.lay_route(walk.start(site.house), none, edit rng) { return none }
   if not site.spoil_easy_ways(edit rng) { return none }
   site.house
@@ -113,7 +127,11 @@ fn Site.distance(self, state: State) -> F64 {
 // Extends the route from `state` to the way out, without crossing itself, and tunes its boards.
 // Boards that were tuned for a dead end are left as they are, and make false trails.
 fn Site.lay_route(edit self, state: State, came: Direction?, edit rng: Rng) -> Bool {
+  claim is_retuned(old @house, @house)
+
   for (direction, spot) in @ways_on(state, edit rng) {
+    invariant is_retuned(old @house, @house)
+
     if @tries == max_route_tries { return false }
     @tries += 1
 
@@ -164,6 +182,8 @@ fn Site.tune_for(edit self, state: State, spot: Spot, intent: Intent) {
 }
 
 fn Site.retune(edit self, spot: Spot, note: Note) {
+  claim is_retuned(old @house, @house)
+
   edit tile = @house.rows[spot.row][spot.column]
   if tile is :board(_) { tile = :board(note) } else if tile is :loose(_) { tile = :loose(note) }
 }
@@ -171,8 +191,11 @@ fn Site.retune(edit self, spot: Spot, note: Note) {
 // Retunes boards beside the route until no easy way is left. Returns false if one remains.
 fn Site.spoil_easy_ways(edit self, edit rng: Rng) -> Bool {
   claim if result { is_hard(@house) }
+  claim is_retuned(old @house, @house)
 
   for _ in 0..max_retunings {
+    invariant is_retuned(old @house, @house)
+
     moves = easy_way(@house) else return true
     spare = heard_spots(@house, moves).filter(spot => not @route.has(spot))
     spot = rng.choice(spare) else return false

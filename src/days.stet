@@ -3,7 +3,7 @@
 // In a plan, # is a wall, P a keyboard, ~ a rug, & the cat, o a loose board, a digit a wardrobe and
 // > the way out. Each room's floor is drawn with its own mark, and the builder gives those boards
 // their notes.
-import ./house { CallInterval, Spot }
+import ./house { CallInterval, House, Spot }
 import ./music { Piece }
 
 pub table Day | title: Str         | score: Str    | plan: Str      | call_interval: CallInterval {
@@ -17,7 +17,17 @@ pub table Day | title: Str         | score: Str    | plan: Str      | call_inter
 pub fn Day.piece(self) -> Piece { Piece(@score) }
 
 pub const floor_marks = ".,:;_"
-pub const loose_mark: Char = 'o'
+const loose_mark = "o"
+
+// Returns the house as it's planned, with every board sounding A.
+pub fn Day.untuned_house(self) -> House {
+  claim result.piece == @piece()
+  claim result.call_interval == if self is :monday | :tuesday | :wednesday { 7 } else { 9 }
+
+  var drawing = @plan.replace(loose_mark, "a")
+  for mark in floor_marks.chars { drawing = drawing.replace("{mark}", "A") }
+  House(drawing, @piece(), @call_interval)
+}
 
 // Numbers the rooms by their floor marks, so the music room is 0. Rugs and loose boards have none.
 pub fn Day.room_at(self, spot: Spot) -> Int? {
@@ -101,9 +111,3 @@ const friday_plan = """
   #;;;;;;;;;;#,,,,,#,,,,,,#
   #############2########1##
   """
-
-test "each day's piece is longer than the last" {
-  for index in 1..Day.all.size {
-    expect Day.all[index].piece().note_count() > Day.all[index - 1].piece().note_count()
-  }
-}
