@@ -17,3 +17,33 @@ test "a week always gets the same house, and another week gets another" {
   expect build(7, day) == build(7, day)
   expect build(7, day) != build(8, day)
 }
+
+type Oddity = rug | cat | loose_board | wardrobe
+
+fn oddity_at(house: House, spot: Spot) -> Oddity? {
+  if house.cat == spot { return :cat }
+  match house.tile(spot) {
+    :rug => :rug
+    :loose(_) => :loose_board
+    :wardrobe(_, _) => :wardrobe
+    :wall | :keys | :way_out | :board(_) => none
+  }
+}
+
+test "each day's house has all of yesterday's oddities, and one more" {
+  day = each(Day.all)
+  house = build(1, day)
+  found = Oddity.all.filter(oddity => house.spots().any(spot => oddity_at(house, spot) == oddity))
+  expect found == Oddity.all[..Int(day)]
+}
+
+test "there's no quiet way out that avoids the day's new oddity" {
+  oddity = each(Oddity.all)
+  house = build(each(1, last_week), Day.all[Int(oddity) + 1])
+  var walled_off = copy house
+  for spot in house.spots() {
+    if oddity_at(house, spot) == oddity { walled_off.rows[spot.row][spot.column] = :wall }
+  }
+
+  expect solver.way_out(walled_off, walk.start(walled_off)) is none
+}

@@ -26,3 +26,33 @@ test "a week or a day that doesn't exist is refused" with scenarios {
     }
   })
 }
+
+test "week 42 is the one in the README" with scenarios {
+  with_tool(() => {
+    run = run_command("--week 42", input: "eenee")
+    expect run.stdout.contains("""
+       ┌───────────┬───────────┐   [ ] you
+       │ ♫ C G E E │ D D C C D │    ♫  the keys
+       │[D]G E G G │ D F D C D >    >  the way out
+       │ F E G G F E E E D D A │
+       │ G D D F D F G E G A G │
+       │ E F A F E │ E E A G D │
+       └───────────┴───────────┘
+      Coming  G E E | F D D * | C D E F | G G * G | G E E | F D * D
+      Again   G E E  (bar 1 from its start)
+      Call    * on step 7 from here, then every 7 steps
+      Mother  upstairs, suspecting nothing
+      """)
+    expect run.stdout.contains("E[E]│") and not run.stdout.contains("From the top")
+  })
+}
+
+test "the week can begin on any day, with that day's calls" with scenarios {
+  (day, interval) =
+    each(("monday", 7), ("tuesday", 7), ("wednesday", 7), ("thursday", 9), ("friday", 9))
+  with_tool(() => {
+    run = run_command("--week 42 --day {day}")
+    expect run.stdout.contains("\n{day.upper_ascii()}: ")
+    expect run.stdout.contains("* on step {interval} from here, then every {interval} steps\n")
+  })
+}
