@@ -41,11 +41,23 @@ spec fn is_fresh(attempt: Attempt) -> Bool {
     and attempt.past.is_empty()
 }
 
-pub fn Game.opening(self) -> List<Text> { story.welcome(@week) + @day_opening() }
+pub fn Game.opening(self) -> List<Text> {
+  claim ends_with(result, @view())
+
+  story.welcome(@week) + @day_opening()
+}
+
+spec fn ends_with(lines: [Text], last: [Text]) -> Bool {
+  last.size <= lines.size and lines[lines.size - last.size..] == last
+}
 
 fn Game.day_opening(self) -> List<Text> { [diary.morning(@day)] + @view() }
 
 fn Game.view(self) -> List<Text> {
+  spec drawn = screen.draw(@attempt.house, @attempt.state)
+  claim (drawn + [story.mother_line(@attempt.wrong_notes)]).is_prefix_of(result)
+  claim result.size == drawn.size + (if @attempt.is_cornered() { 2 } else { 1 })
+
   var lines = screen.draw(@attempt.house, @attempt.state)
   lines.push(story.mother_line(@attempt.wrong_notes))
   if @attempt.is_cornered() {
@@ -56,6 +68,9 @@ fn Game.view(self) -> List<Text> {
 }
 
 pub fn Game.respond(edit self, command: Command) -> List<Text> {
+  // While the game goes on, every reply ends by showing how things now stand.
+  claim @is_over or ends_with(result, @view())
+
   // Nothing moves until the pupil does.
   claim if command is :look | :hint | :help | :unknown { identical(self, old self) }
   claim if command is :walk(moves) { has_walked(old self, self, moves) }
@@ -153,6 +168,7 @@ spec fn is_day_done(before: Game, after: Game) -> Bool {
 // Takes the steps in turn, and drops the rest at the first surprise.
 fn Game.walk(edit self, moves: [Move]) -> List<Text> {
   claim has_walked(old self, self, moves)
+  claim @is_over or ends_with(result, @view())
 
   spec whole = route.walked(@attempt.house, @attempt.state, moves)
   var lines = List<Text>(), raised = Set<Topic>()

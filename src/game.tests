@@ -41,6 +41,26 @@ test "steps after the way out aren't taken in tomorrow's house" {
   expect game.attempt == Game(1, :tuesday).attempt
 }
 
+test "each wrong note has its own shout, and the Mother line says where she has got to" {
+  var game = corridor("Ga~", "CD")
+  expect game.type("look").lines().has("Mother  upstairs, suspecting nothing")
+
+  first = game.type("e").lines().map(line => Text(line))
+  expect first[0] == "The board groans out G, with the tune at C."
+  expect first[1] == "\"From the top!\" Footsteps on the stairs."
+  expect first.has("Mother  on the stairs, listening")
+
+  second = game.type("e").lines().map(line => Text(line))
+  expect second[0] == "The loose board clatters A A, with the tune at C."
+  expect second[1].starts_with("\"From the top! I shan't tell you again.\"")
+  expect second.has("Mother  just outside the door: one more wrong note will do it")
+
+  third = game.type("e").lines().map(line => Text(line))
+  expect third[0] == "The rug makes no sound at all, with the tune at C."
+  expect third[1].starts_with("\"From the top!\" The last footsteps, and then the door.")
+  expect third.has("Mother  upstairs, suspecting nothing")
+}
+
 test "being caught starts the same house afresh" {
   var game = corridor("GGG", "CD")
   fresh = game.attempt
