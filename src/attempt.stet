@@ -1,6 +1,7 @@
 // One try at sneaking out of one house, with Mother listening.
 import ./house { Direction, House }
 import ./music
+import ./route
 import ./solver
 import ./walk { Move, Outcome, State }
 
@@ -90,6 +91,18 @@ pub type Hint =
 const steps_in_hint = 4
 
 pub fn Attempt.hint(self) -> Hint {
+  // Maud never leads the pupil astray, and only sends them back from a dead end.
+  claim (result is :steps(_)) == can_escape(@house, @state)
+  claim if result is :steps(first) {
+    first.size > 0 and any moves: List<Move> {
+      first.is_prefix_of(moves) and route.escapes(@house, @state, moves)
+    }
+  }
+
+  claim if result is :undo(count) {
+    1 <= count <= @past.size and can_escape(@house, @past[@past.size - count])
+  }
+
   if solver.way_out(@house, @state) is some(moves) {
     return :steps(moves.first_items(steps_in_hint))
   }
@@ -99,13 +112,15 @@ pub fn Attempt.hint(self) -> Hint {
   if hopeful == 0 { :stool } else { :undo(@past.size - hopeful + 1) }
 }
 
+spec fn can_escape(house: House, from: State) -> Bool {
+  any moves: List<Move> { route.escapes(house, from, moves) }
+}
+
 // Whether every step from here would be a wrong note.
 pub fn Attempt.is_cornered(self) -> Bool {
   // An `r` wouldn't help either.
-  claim if result {
-    every move: Move {
-      if walk.step(@house, @state, move) is some(taken) { taken.outcome is :wrong }
-    }
+  claim result == every move: Move {
+    if walk.step(@house, @state, move) is some(taken) { taken.outcome is :wrong }
   }
 
   not Direction.all.any(direction => {

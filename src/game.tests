@@ -106,6 +106,13 @@ test "undo and stool leave Mother where she is, and the wrong note on the report
   expect game.attempt.wrong_notes == 1 and game.wrong_notes_today == 1
 }
 
+test "a hint is spelled as it has to be typed, and says how far to undo" {
+  var game = corridor("CDCDCE>", "CDCE")
+  expect game.type("hint").contains("I always went e e re e.")
+  _ = game.type("eee")
+  expect game.type("hint").contains("Undo 1 step.")
+}
+
 test "the household remarks on a call and on a second try, once to a line" {
   var game = corridor("CD", "CDE")
   reply = game.type("eewewewewewewewewew")
