@@ -15,3 +15,21 @@ test "a walk reads back as it's spelled" (first: Move, rest: List<Move>) {
 }
 
 expect parse("undo") == :undo(1) and parse("uuu") == :undo(3) and parse("ue") == :unknown
+
+test parse {
+  "look"  => :look
+  "l"     => :look
+  "u"     => :undo(1)
+  "stool" => :stool
+  "hint"  => :hint
+  "help"  => :help
+  "h"     => :help
+  "q"     => :quit
+}
+
+test "any other letter spoils a line of steps, wherever it comes" {
+  slip = each("abcdfghijklmopqtuvxyz0.-".char_list())
+  expect parse(each("{slip}ee", "e{slip}e", "ee{slip}", "e {slip}")) == :unknown
+}
+
+expect "abcdfgijkmoptvxyz".chars.all(letter => parse("{letter}") == :unknown)

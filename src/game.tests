@@ -113,6 +113,18 @@ test "a hint is spelled as it has to be typed, and says how far to undo" {
   expect game.type("hint").contains("Undo 1 step.")
 }
 
+test "stool goes back to the piano, and is advised at a dead end with nothing to undo" {
+  var game = corridor("GB", "CD")
+  expect game.type("e").ends_with("Every step from here would give you away. Try stool.")
+  reply = game.type("stool")
+  expect reply.starts_with(story.back_at_stool) and reply.contains("[A]G B")
+}
+
+test "help prints the help" {
+  var game = corridor("CD", "CD")
+  expect game.type("help").starts_with(story.help)
+}
+
 test "the household remarks on a call and on a second try, once to a line" {
   var game = corridor("CD", "CDE")
   reply = game.type("eewewewewewewewewew")
@@ -131,6 +143,27 @@ test "the report remembers the wrong notes of a try that ended in being caught" 
   for _ in 0..3 { _ = game.type("e") }
   _ = game.type("w")
   expect game.marks == [Mark { day: :monday, wrong_notes: 3 }] and game.wrong_notes_today == 0
+}
+
+test "a wrong note is asked about at supper, and is on Saturday's report with every other day" {
+  var game = game_in("#P#\n>AG\n#\n#\n#\n#", "AD")
+  _ = game.type("e")
+  var reply = game.type("ww")
+  expect reply.contains("But after 1 wrong note, there will be questions at supper.")
+
+  while not game.is_over {
+    moves = solver.way_out(game.attempt.house, game.attempt.state) else panic("no way out")
+    reply = game.respond(:walk(moves)).join("\n")
+  }
+
+  expect reply.contains("""
+    SATURDAY: Miss Pym's report
+      Lightly Row        1 wrong note
+      London Bridge      flawless
+      Ode to Joy         flawless
+      Twinkle, Twinkle   flawless
+      Brahms's Lullaby   flawless
+    """)
 }
 
 test "the opening and the help fit in 80 columns" {

@@ -56,3 +56,11 @@ test "the week can begin on any day, with that day's calls" with scenarios {
     expect run.stdout.contains("* on step {interval} from here, then every {interval} steps\n")
   })
 }
+
+test "with no week given, it isn't always the same one" with scenarios {
+  with_tool(() => {
+    var openings = Set<Text>()
+    for _ in 0..4 { openings.add(run_command("").stdout) }
+    expect openings.size > 1
+  })
+}

@@ -40,7 +40,7 @@ test "the cat is on the map until it's shoved, and then among the coming notes" 
 
   shove = walk.step(house, before, walk.Move { direction: :east }) else panic("the cat is stuck")
   lines = draw(house, shove.state)
-  expect lines[1].contains("A[~]♫")
+  expect lines[1].contains("A[~]♫") and not lines.any(line => line.contains("the cat"))
   expect lines[5].starts_with("Coming  & & * & & | C * D E")
 }
 
