@@ -65,8 +65,6 @@ fn attempt(untuned: House, edit rng: Rng) -> House? {
 
   var site = Site(untuned)
   for spot in untuned.spots() {
-    invariant is_retuned(untuned, site.house)
-
     if untuned.tile(spot) is :board(_) | :loose(_) {
       site.retune(spot, random_note(untuned.piece, edit rng))
     }
@@ -130,8 +128,6 @@ fn Site.lay_route(edit self, state: State, came: Direction?, edit rng: Rng) -> B
   claim is_retuned(old @house, @house)
 
   for (direction, spot) in @ways_on(state, edit rng) {
-    invariant is_retuned(old @house, @house)
-
     if @tries == max_route_tries { return false }
     @tries += 1
 
@@ -194,8 +190,6 @@ fn Site.spoil_easy_ways(edit self, edit rng: Rng) -> Bool {
   claim is_retuned(old @house, @house)
 
   for _ in 0..max_retunings {
-    invariant is_retuned(old @house, @house)
-
     moves = easy_way(@house) else return true
     spare = heard_spots(@house, moves).filter(spot => not @route.has(spot))
     spot = rng.choice(spare) else return false

@@ -64,6 +64,7 @@ fn search(house: House, from: State, style: Style) -> List<Move>? {
   var visits: List<Visit> = [Visit { state: from, steps: 0, via: none }]
   var seen = Set.of([from]), index = 0
   while index < visits.size {
+    // Nearer states are explored first, which is why the first way found is a shortest one.
     invariant 0 <= index <= visits.size and is_queue(visits, from, index)
     invariant every each in seen { is_reached(visits, each, visits[visits.size - 1].steps) }
     invariant are_explored(house, style, visits, index)
@@ -94,7 +95,6 @@ fn search(house: House, from: State, style: Style) -> List<Move>? {
       visits.push(Visit { state: taken.state, steps, via: (index, move) })
     }
 
-    prove every move: Move { all_moves.has(move) }
     index += 1
   }
 

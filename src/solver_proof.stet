@@ -63,7 +63,6 @@ proof fn passes_the_queue(
   }
 
   if at < index and is_way(house, visits[at].state, moves, style) {
-    prove is_tried(house, style, visits, at, moves[0])
     if route.try_step(house, visits[at].state, moves[0]) is some(taken)
         and visits.find_where(visit => {
           visit.state == taken.state and visit.steps <= visits[at].steps + 1

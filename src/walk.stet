@@ -306,19 +306,6 @@ pub proof fn forecast_comes_true(house: House, state: State, direction: Directio
     prove every steps in 0..count {
       place_after(house, taken.state, steps) == place_after(house, state, steps + 1)
         and wait_after(house, taken.state, steps) == wait_after(house, state, steps + 1)
-    } by {
-      one_step_later(house, state, taken.state, steps)
     }
   }
-}
-
-proof fn one_step_later(house: House, from: State, next: State, steps: Int) {
-  require steps >= 0
-  require next.place == place_after(house, from, 1)
-  require next.steps_to_call == wait_after(house, from, 1)
-  require next.modern_steps == max(from.modern_steps - 1, 0)
-  claim wait_after(house, next, steps) == wait_after(house, from, steps + 1)
-  claim place_after(house, next, steps) == place_after(house, from, steps + 1)
-
-  if steps > 0 { one_step_later(house, from, next, steps - 1) }
 }
