@@ -33,16 +33,39 @@ Step with `n`, `e`, `s` and `w`, as many to a line as you like. Here `ee` plays 
 The other commands are `undo`, `stool`, `hint`, `look`, `help` and `quit`.
 
 ## What's proved, and what isn't
-Proved, for any house, and for calls that don't panic:
-- The step outside is never wrong. Any other counts as wrong exactly when no call or cat hides it, and it's silent or sounds something other than the next note or the first of the bar. The tune then goes to the top, and Mother comes one stage nearer.
-- A right note on an ordinary board moves the tune on by one note, or back to the start of the bar. A hidden step leaves the tune where it was.
+The proofs cover calls that return. None says that the game can't panic or hang.
+
+### Proved
+One step, in any house:
+- It lands on the next tile, or just beyond a wardrobe's twin, and only on floor. Nothing keeps you off that floor but a cat with no keys behind him.
+- The step outside is never wrong. Any other counts as wrong exactly when no call or cat hides it, and it's silent or sounds something other than the next note or the first of the bar. The tune then goes to the top.
+- A right note moves the tune on by one note, or back to the start of the bar, and a loose board does that twice. A step counts as a second try exactly when it doesn't carry straight on. A hidden step leaves the tune where it was.
 - Each step counts down to the next call, which hides that one step and starts the count again. Only a shove starts the cat's music, which runs down a step at a time.
-- A step that's blocked changes nothing. Nor do `look`, `hint`, `help` and a line that isn't understood. `undo` and `stool` don't move Mother.
-- Stepping on a board with the first note of the forecast is never wrong, and nor is any step that the forecast says is about to be hidden.
 
-Checked at run time: before a house is offered, a way out with no wrong note is found and replayed. It's proved that the builder never returns a house without one. That it always does return is tested, for all 4,995 houses.
+The game, once a line has been read as a command:
+- `look`, `hint`, `help` and a line that isn't understood change nothing. A line of steps stops at a wall, a wrong note or the way out, and the bump itself changes nothing.
+- Each wrong note brings Mother one stage nearer, and counts toward the day's mark. The third starts the same house again. The way out records the mark, and starts the next day's house or ends the week.
+- `undo` takes back just the steps asked for, as far as the last wrong note or `stool`. `stool` puts back the start of the house. Neither moves Mother or changes a mark.
+- Until the game is over, every reply ends with the screen and the Mother line for how things then stand. A warning follows exactly when no step is safe. What those lines say is only tested.
+- Every beat of the forecast behind **Coming** is right. Stepping on an ordinary board with its first note is never wrong, and nor is a step that it says is hidden. After such a step the other beats each move up by one, unless you shoved the cat, went outside or typed `r`.
 
-Only tested: the rest of the forecast, and that the printed screen agrees with the rules; where walls, the cat and wardrobes let you step; how far a loose board moves the tune; that pieces get longer and houses aren't too easy; reading commands, what hints advise, and the story.
+The search and the houses:
+- The search misses no quiet way out, and finds none longer than it need be. So a hint gives steps exactly when there's still a quiet way out.
+- The builder changes nothing in a day's planned house but the notes of its boards. Calls come every 7 steps, or every 9 from Thursday.
+
+### Checked at run time
+It's proved that none of these checks can be skipped, and that passing one means what it says here.
+- Before a house is offered, a way out with no wrong note is found and replayed.
+- A house is also searched for easy ways, and is retuned or thrown away until it has none. So in every week, each quiet way out goes back over a bar, and has at least as many steps as the piece has notes.
+- A hint's steps begin a quiet way out, which is replayed first. If it says to undo, there's such a way from where that leaves you.
+
+### Only tested
+- That the builder always does return a house, and that no week's maps have changed: all 4,995 houses.
+- The text of the Coming, Again and Call lines: at every note of the five pieces, with every timing of the call and the cat, against a version that's worked out from the score alone.
+- The map, and that a player who reads only the screen can tell what a step will do: examples, generated games and two whole weeks.
+- That each plan is read as it's drawn, that each piece is longer, and that each day adds an oddity: all five days. That a quiet way out can't avoid the new oddity: two weeks.
+- That the cat's music lasts five steps, that a hint undoes no more than it has to, and when it sends you to the stool: examples.
+- Reading commands and options, printing the replies, the words of the Mother line, the shouts, hints and report, and the story: examples.
 
 ## The code
-In src/, music, house, walk and attempt are the rules. solver finds ways out, and builder tunes the floor plans in days. screen, story, diary and remarks make the text, game ties them together, and only main does any input or output.
+In src/, music, house, walk and attempt are the rules. solver finds ways out, and builder tunes the floor plans in days. screen, story, diary and remarks make the text, game ties them together, and only main does any input or output. route and solver_proof are only for the proofs.
