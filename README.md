@@ -39,7 +39,7 @@ The proofs cover calls that return. None says that the game can't panic or hang.
 One step, in any house:
 - It lands on the next tile, or just beyond a wardrobe's twin, and only on floor. Nothing keeps you off that floor but a cat with no keys behind him.
 - The step outside is never wrong. Any other counts as wrong exactly when no call or cat hides it, and it's silent or sounds something other than the next note or the first of the bar. The tune then goes to the top.
-- A right note moves the tune on by one note, or back to the start of the bar, and a loose board does that twice. A step counts as a second try exactly when it doesn't carry straight on. A hidden step leaves the tune where it was.
+- A right note moves the tune on by one note, or back to the start of the bar, and a loose board does that twice. Such a step counts as a second try exactly when it doesn't carry straight on. A hidden step leaves the tune where it was.
 - Each step counts down to the next call, which hides that one step and starts the count again. Only a shove starts the cat's music, which runs down a step at a time.
 
 The game, once a line has been read as a command:
