@@ -61,6 +61,15 @@ test "each wrong note has its own shout, and the Mother line says where she has 
   expect third.has("Mother  upstairs, suspecting nothing")
 }
 
+test "once Mother has come down, she isn't heard from upstairs" {
+  var game = corridor("GCD", "CDE")
+  expect game.type("e").contains("Mother  on the stairs")
+
+  remark = game.type("eew")
+  expect remark.contains("Slowly, and get it right") and not remark.contains("Upstairs")
+  expect not game.type("quit").contains("Upstairs")
+}
+
 test "being caught starts the same house afresh" {
   var game = corridor("GGG", "CD")
   fresh = game.attempt
