@@ -85,7 +85,22 @@ fn Screen.is_safe(self, symbol: Char) -> Bool {
   notes[1] == letter or @coming[0] == "|"
 }
 
-fn Game.type(edit self, line: Str) -> Text { @respond(command.parse(line)).join("\n") }
+// Types a line. The reply may put Mother only where the Mother line had her before, or has her now.
+fn Game.type(edit self, line: Str) -> Text {
+  before = @respond(:look).join("\n")
+  reply = @respond(command.parse(line)).join("\n")
+  for place in ["upstairs", "on the stairs", "outside the door"] {
+    if reply.lower_ascii().contains(place) {
+      expect mother_is(place, before) or mother_is(place, reply)
+    }
+  }
+
+  reply
+}
+
+fn mother_is(place: Str, screen: Str) -> Bool {
+  screen.lines().any(line => line.starts_with("Mother  ") and line.contains(place))
+}
 
 // Takes one step, and checks the reply against what the screen had promised.
 fn check_step(edit game: Game, way: Way, goes_back: Bool) {
@@ -149,5 +164,38 @@ test "each step beside a whole week's way out does what the screen said it would
     }
 
     follow_hint(edit game)
+  }
+}
+
+// Makes one wrong note, as near to the stool as it can, and goes back there.
+fn bring_mother_nearer(edit game: Game) {
+  loop {
+    screen = read_screen(game.type("look"))
+    wrong_way = Way.all.first_where(way => {
+      screen.target(way) is some(place) and not screen.is_safe(screen.at(place))
+    })
+
+    if wrong_way is some(way) {
+      check_step(edit game, way, goes_back: false)
+      _ = game.type("stool")
+      return
+    }
+
+    follow_hint(edit game)
+  }
+}
+
+test "all week, nothing that's said puts Mother where she isn't" {
+  wrong_notes = each(0, 1, 2)
+  var game = Game(3, :monday)
+  for day in Day.all {
+    for _ in 0..wrong_notes { bring_mother_nearer(edit game) }
+
+    for line in ["help", "undo", "xyzzy", "quit"] {
+      var aside = copy game
+      _ = aside.type(line)
+    }
+
+    while not game.is_over and game.day == day { follow_hint(edit game) }
   }
 }
