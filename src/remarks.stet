@@ -1,4 +1,5 @@
-// What's called up and down the house while the pupil walks.
+// What's called up and down the house while the pupil walks. Mother moves about, so a remark
+// doesn't say where she is.
 
 pub type Topic = call | again | progress | shove | modern
 
@@ -18,21 +19,21 @@ fn lines_on(topic: Topic) -> List<Text> {
       "Under the window: \"BRING BUTTER! FOR NIGEL!\"",
     ]
     :again => [
-      "Upstairs: \"That's it, dear. Slowly, and get it right.\"",
-      "Upstairs: \"You always did have trouble with that bar.\"",
+      "Mother: \"That's it, dear. Slowly, and get it right.\"",
+      "Mother: \"You always did have trouble with that bar.\"",
       "Father, from behind a newspaper somewhere: \"Haven't we had this bit?\"",
-      "Upstairs: \"Miss Pym says repetition is the mother of skill. I'm the other one.\"",
-      "Upstairs: \"Curved fingers!\" You curl your toes.",
-      "Upstairs: \"Are you counting? I can't hear you counting.\"",
+      "Mother: \"Miss Pym says repetition is the mother of skill. I'm the other one.\"",
+      "Mother: \"Curved fingers!\" You curl your toes.",
+      "Mother: \"Are you counting? I can't hear you counting.\"",
       "Grandad, in the attic, hums the next note to help.",
     ]
     :progress => [
-      "Upstairs: \"Lovely, dear. Such a woody tone.\"",
-      "Upstairs: \"Nice and steady. Almost a walking pace.\"",
-      "Upstairs: \"You sound so far away when you play with feeling.\"",
+      "Mother: \"Lovely, dear. Such a woody tone.\"",
+      "Mother: \"Nice and steady. Almost a walking pace.\"",
+      "Mother: \"You sound so far away when you play with feeling.\"",
       "Father, to nobody: \"That piano wants a few nails in it.\"",
-      "Upstairs, on the telephone: \"Oh, we can't keep the child off it.\"",
-      "Upstairs: \"A little less foot, dear.\"",
+      "Mother, to Father: \"We just can't keep the child off it.\"",
+      "Mother: \"A little less foot, dear.\"",
     ]
     :shove => [
       "You shove Czerny onto the keys. He lands on eleven of them, and sets off.",
@@ -40,8 +41,8 @@ fn lines_on(topic: Topic) -> List<Text> {
       "One shove, and Czerny opens with a chord that he's been saving.",
     ]
     :modern => [
-      "The cat leaves by the bass end. Upstairs: \"Was that Schoenberg? Very brave.\"",
-      "The cat stalks off. Upstairs: \"I don't pretend to understand it, dear.\"",
+      "The cat leaves by the bass end. Mother: \"Was that Schoenberg? Very brave.\"",
+      "The cat stalks off. Mother: \"I don't pretend to understand it, dear.\"",
       "The cat ends on a sneeze. Father: \"They'd give that a prize, nowadays.\"",
     ]
   }

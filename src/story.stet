@@ -37,8 +37,7 @@ pub const help = """
 
 pub const bump = "Something is in the way. You stop short, without a sound."
 
-pub const giving_up =
-  "You sit down and actually practice. Upstairs, your mother wonders what's wrong."
+pub const giving_up = "You sit down and actually practice. Your mother wonders what's wrong."
 
 pub const back_at_stool = "You scuttle back to the stool and take a breath."
 
