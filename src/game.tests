@@ -61,6 +61,12 @@ test "each wrong note has its own shout, and the Mother line says where she has 
   expect third.has("Mother  upstairs, suspecting nothing")
 }
 
+test "a loose board that's only wrong the second time is told what should have followed" {
+  var game = corridor("Cd", "CDE")
+  expect game.type("ee").lines()[0]
+    == "The loose board clatters D D, with the tune at D and then E."
+}
+
 test "once Mother has come down, she isn't heard from upstairs" {
   var game = corridor("GCD", "CDE")
   expect game.type("e").contains("Mother  on the stairs")
