@@ -35,6 +35,8 @@ fn read_screen(text: Str) -> Screen {
 
 fn Screen.steps(self) -> List<Text> { @coming.filter(word => word != "|") }
 
+fn Screen.notes(self) -> List<Text> { @steps().filter(word => word != "*" and word != "&") }
+
 fn Screen.places_of(self, symbol: Char) -> List<(Int, Int)> {
   var places = List<(Int, Int)>()
   for y, row in @map {
@@ -81,8 +83,7 @@ fn Screen.is_safe(self, symbol: Char) -> Bool {
   if symbol is 'A'..='G' { return true }
 
   // A loose board's second note has to be the next one too, or start the same new bar again.
-  notes = @steps().filter(word => word != "*" and word != "&")
-  notes[1] == letter or @coming[0] == "|"
+  @notes()[1] == letter or @coming[0] == "|"
 }
 
 // Types a line. The reply may put Mother only where the Mother line had her before, or has her now.
@@ -102,6 +103,15 @@ fn mother_is(place: Str, screen: Str) -> Bool {
   screen.lines().any(line => line.starts_with("Mother  ") and line.contains(place))
 }
 
+// The reason for a shout has to give the coming notes, as far as the first one that was missed.
+fn check_reason(reply: Str, before: Screen, symbol: Char) {
+  (_, some(rest)) = reply.cut_text("with the tune at ") else panic("no reason is given")
+  named = rest.cut('.').0.words().filter(word => word.size == 1).map(word => Text(word))
+  missed = before.notes().find_where(note => note != "{symbol}".upper_ascii())
+    else panic("no note was missed")
+  expect named == before.notes()[..missed + 1]
+}
+
 // Takes one step, and checks the reply against what the screen had promised.
 fn check_step(edit game: Game, way: Way, goes_back: Bool) {
   before = read_screen(game.type("look"))
@@ -115,6 +125,7 @@ fn check_step(edit game: Game, way: Way, goes_back: Bool) {
 
   symbol = before.at(target)
   expect reply.contains("From the top!") == (symbol != '>' and not before.is_safe(symbol))
+  if reply.contains("From the top!") { check_reason(reply, before, symbol) }
   if symbol == '>' or reply.contains("marched back") { return }
 
   after = read_screen(reply)
