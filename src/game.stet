@@ -222,8 +222,8 @@ fn topic_of(outcome: Outcome, before: State, after: State) -> Topic? {
 
 fn Game.after_wrong_note(edit self, before: State) -> List<Text> {
   tile = @attempt.house.tile(@attempt.state.spot)
-  wanted = @attempt.house.piece.next_note(before.place)
-  shout = [story.mistake(tile, wanted)] + story.shout(@attempt.wrong_notes)
+  reason = story.mistake(tile, @attempt.house.piece, before.place)
+  shout = [reason] + story.shout(@attempt.wrong_notes)
   @wrong_notes_today += 1
   if @attempt.is_caught() { @attempt = Attempt(@attempt.house) }
   shout + @view()

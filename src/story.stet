@@ -1,7 +1,7 @@
 // What the narrator says on any day. Lines fit in 80 columns.
 import ./attempt { Hint }
 import ./house { Tile }
-import ./music { Note }
+import ./music { Piece, Place }
 
 pub fn welcome(week: Int) -> List<Text> {
   [
@@ -68,15 +68,23 @@ pub fn mother_line(wrong_notes: Int) -> Text {
   "Mother  {place}"
 }
 
-// Says what was wrong with a step onto this tile.
-pub fn mistake(tile: Tile, wanted: Note) -> Text {
+// Says what was wrong with a step onto this tile, from this place in the piece.
+pub fn mistake(tile: Tile, piece: Piece, place: Place) -> Text {
   sound = match tile {
     :board(note) => "The board groans out {note.letter}"
     :loose(note) => "The loose board clatters {note.letter} {note.letter}"
     else => "The rug makes no sound at all"
   }
 
-  "{sound}, with the tune at {wanted.letter}."
+  next = piece.next_note(place)
+  var wanted = Text(next.letter)
+
+  // If a loose board's first note was right, it was the one after that it missed.
+  if tile == :loose(next) {
+    wanted.add(" and then {piece.next_note(piece.after(place)).letter}")
+  }
+
+  "{sound}, with the tune at {wanted}."
 }
 
 pub fn shout(wrong_notes: Int) -> List<Text> {
