@@ -84,7 +84,7 @@ pub fn Attempt.return_to_stool(edit self) {
 }
 
 pub type Hint =
-  | steps(List<Move>)  // These begin a quiet way out.
+  | steps(List<Move>)  // These begin a shortest quiet way out.
   | undo(Int)          // There was still a quiet way this many steps ago.
   | stool
 
@@ -95,13 +95,20 @@ pub fn Attempt.hint(self) -> Hint {
   claim (result is :steps(_)) == can_escape(@house, @state)
   claim if result is :steps(first) {
     first.size > 0 and any moves: List<Move> {
-      first.is_prefix_of(moves) and route.escapes(@house, @state, moves)
+      first.is_prefix_of(moves) and is_shortest_way(@house, @state, moves)
     }
   }
 
   claim if result is :undo(count) {
     1 <= count <= @past.size and can_escape(@house, @past[@past.size - count])
   }
+
+  // She doesn't send them back further than she has to: one step fewer would be a dead end still.
+  claim if result is :undo(count) and count > 1 {
+    not can_escape(@house, @past[@past.size - count + 1])
+  }
+
+  claim if result is :stool and @past.size > 0 { not can_escape(@house, @past[0]) }
 
   if solver.way_out(@house, @state) is some(moves) {
     return :steps(moves.first_items(steps_in_hint))
@@ -114,6 +121,12 @@ pub fn Attempt.hint(self) -> Hint {
 
 spec fn can_escape(house: House, from: State) -> Bool {
   any moves: List<Move> { route.escapes(house, from, moves) }
+}
+
+spec fn is_shortest_way(house: House, from: State, moves: [Move]) -> Bool {
+  route.escapes(house, from, moves) and every other: List<Move> {
+    if route.escapes(house, from, other) { moves.size <= other.size }
+  }
 }
 
 // Whether every step from here would be a wrong note.
