@@ -11,11 +11,13 @@ pub type Style = any_way | straight_through
 
 // Checks that every move can be made, that none is a wrong note, and that the last leads outside.
 pub fn escapes_quietly(house: House, from: State, moves: [Move]) -> Bool {
-  claim if result { route.escapes(house, from, moves) }
+  spec whole = route.walked(house, from, moves)
+  claim result == (route.escapes(house, from, moves) and whole.trail.size == moves.size)
 
   var state = from
   for index, move in moves {
     invariant route.escapes(house, from, moves) == route.escapes(house, state, moves[index..])
+    invariant whole.trail.size == index + route.walked(house, state, moves[index..]).trail.size
 
     taken = walk.step(house, state, move) else return false
     if taken.outcome is :wrong { return false }
