@@ -55,15 +55,15 @@ The search and the houses:
 - The builder changes nothing in a day's planned house but the notes of its boards. Calls come every 7 steps, or every 9 from Thursday.
 
 ### Checked at run time
-It's proved that none of these checks can be skipped, and that passing one means what it says here.
+These are proved of every house and hint that you're given, but only because the game checks each one first.
 - Before a house is offered, a way out with no wrong note is found and replayed.
-- A house is also searched for easy ways, and is retuned or thrown away until it has none. So in every week, each quiet way out goes back over a bar, and has at least as many steps as the piece has notes.
+- A house is also searched for easy ways, and is retuned or thrown away until it has none. So in every week, each quiet way out goes back over a bar, and has at least as many steps as the piece has notes. It may still play only part of the piece.
 - A hint's steps begin a shortest quiet way out, which is replayed first.
 
 ### Only tested
 - That the builder always does return a house, and that no week's maps have changed: all 4,995 houses.
 - The text of the Coming, Again and Call lines: at every note of the five pieces, with every timing of the call and the cat, against a version that's worked out from the score alone.
-- The map, and that a player who reads only the screen can tell what a step will do: examples, generated games and two whole weeks.
+- The map, that a player who reads only the screen can tell what a step will do, that the reason for a shout names the note that was missed, and that nothing said puts Mother in the wrong place: examples, generated games and a few whole weeks.
 - That each plan is read as it's drawn, that each piece is longer, and that each day adds an oddity: all five days. That a quiet way out can't avoid the new oddity: two weeks.
 - That the cat's music lasts five steps: examples.
 - Reading commands and options, printing the replies, the words of the Mother line, the shouts, hints and report, and the story: examples.
