@@ -1,9 +1,6 @@
 # Notes
 
 ## Open questions about the spec
-- Does the piece have to be finished before you leave? Here it doesn't: it goes round again after its last note, and the way out is open at any time. So 3,939 of the 4,995 houses can be left quietly without reaching the last note, and 68 without getting past the first bar, as `eeeensnsnsnsnsseeneeeee` does on Monday of week 1. Ruling that out would change the houses of weeks that players may have shared.
-- Does a step that's drowned out count as a note of the tune? Here it doesn't: Mother didn't hear it, so the tune waits.
-- Does "From the top!" move you? Here it only sends the tune back to its first note, and you stay where you stand. After a slip from the shortest route, there's often no quiet way on, and you need `stool`: about 4 times in 10 on Monday, and 8 in 10 on Friday.
 - Should Mother remember catching you? Here she doesn't: a clean try afterward ends with "Nobody suspects a thing", though one wrong note brings questions at supper. Only Saturday's report counts the earlier tries.
 
 ## Rules that must always hold
@@ -14,8 +11,14 @@
 5. The coming notes and the next call are always shown, and what's shown is true.
 6. Nothing moves until I do: a line that isn't understood, a question or a bump into a wall costs nothing.
 7. Each weekday's piece is longer than the last, and its house is stranger.
+8. After a shout, I'm told that there's no quiet way on exactly when there's none.
 
 ## Other rules
+- The piece needn't be finished before you leave, even if you never get past its first bar. It goes round again after its last note, and the way out is open at any time.
+- The tune waits during a step that's drowned out.
+- No house of any week changes, since players may have shared it.
+- "From the top!" sends the tune back to its first note, and leaves you where you stand.
+- If a wrong note doesn't bring Mother in, and you can't get out without another, "There's no quiet way on from here" comes straight after the shout. It's only in that one reply. The warning that no step is safe may appear as well.
 - A bar that's just been finished is still the one that you go back to, until the next bar has begun.
 - A note that's both the next one and the first of the bar carries on, unless the step has an `r`. An `r` never makes a right note wrong. On a loose board, it applies to the first of the two notes.
 - The reason for a shout names the note that was missed, even if it was a loose board's second.
@@ -23,7 +26,7 @@
 - The step through the way out makes no sound, and is always safe.
 - Calls come every 7 steps, or every 9 from Thursday. Wrong notes and the cat don't shift them, so a call during the cat's music is wasted.
 - The step that shoves the cat is safe too. The cat then goes for good, and leaves the rug that it sat on.
-- A line with a typing mistake takes no steps at all, unless it still spells steps, as `wes` and `new` do. Steps left on a line after a wall, a wrong note or the way out are dropped.
+- A line with a typing mistake takes no steps at all, unless it still spells steps: `wes` and `new` are steps. Steps left on a line after a wall, a wrong note or the way out are dropped.
 - `undo` and `stool` put back the calls and the cat, but never Mother. `undo` stops at a wrong note or a `stool`.
 - Being caught starts the same house again, with Mother upstairs. Saturday's report still counts those wrong notes. Hints and undos don't count against you.
 - No house can be left quietly without going back over a bar, or in fewer steps than its piece has notes.
