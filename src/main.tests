@@ -64,3 +64,31 @@ test "with no week given, it isn't always the same one" with scenarios {
     expect openings.size > 1
   })
 }
+
+test "Mother remembers catching the pupil, upstairs and at the way out" with scenarios {
+  with_tool(() => {
+    run = run_command("--week 42", input: "s\nstool\ns\nstool\ns\neeneesseesnenesneee\n")
+    (_, some(caught)) = run.stdout.cut_text("marched back") else panic("she never came in")
+    (monday, some(tuesday)) = caught.cut_text("TUESDAY") else panic("Monday never ended")
+    expect monday.contains("\nMother  upstairs, with her door open\n")
+    expect monday.ends_with("\nBut after 3 wrong notes, there will be questions at supper.\n\n")
+    expect tuesday.ends_with("\nMother  upstairs, suspecting nothing\n")
+  })
+}
+
+test "the wrong notes before and after being caught are counted together" with scenarios {
+  with_tool(() => {
+    slips = "ee\nstool\nee\nstool\ns\nen\nundo\nstool\nee\nstool\n"
+    way_out = "eneeessseennenenwnwnnwwnenwwwssswwsswseeesseseeeeeneseneeeeeeenreswnnwwnwwswwww"
+    run = run_command("--week 42 --day friday", input: slips + way_out)
+    (_, some(caught)) = run.stdout.cut_text("marched back") else panic("she never came in")
+    expect caught.count("\nMother  upstairs, with her door open\n") == 4
+    expect caught.count("\nMother  on the stairs, listening\n") == 2
+    expect caught.contains("""
+      But after 4 wrong notes, there will be questions at supper.
+
+      SATURDAY: Miss Pym's report
+        Brahms's Lullaby   4 wrong notes
+      """)
+  })
+}
