@@ -210,3 +210,48 @@ test "all week, nothing that's said puts Mother where she isn't" {
     while not game.is_over and game.day == day { follow_hint(edit game) }
   }
 }
+
+// Enough to be caught twice in a day, and then heard once more.
+type Slips = Int where 0 <= it <= 7
+
+// What the Mother line should say to a player who has counted today's shouts.
+fn mother_after(shouts: Int) -> Str {
+  if shouts == 0 { return "upstairs, suspecting nothing" }
+  match shouts % 3 {
+    0 => "upstairs, with her door open"
+    1 => "on the stairs, listening"
+    else => "just outside the door: one more wrong note will do it"
+  }
+}
+
+// Follows the hints to the way out, and returns the last reply. Nothing that's said before the
+// next morning may forget a shout.
+fn leave(edit game: Game, shouts: Int) -> Text {
+  loop {
+    (_, some(route)) = game.type("hint").cut_text("I always went ") else panic("no way out")
+    reply = game.type(route.cut('.').0)
+    today = reply.cut_text("\n\n").0
+    if shouts > 0 { expect not today.contains("suspect") }
+    if today != reply { return reply }
+  }
+}
+
+test "no wrong note is forgotten that day, or held over" (week: Week, slips: [Slips; 5]) {
+  var game = Game(week, :monday), report = "SATURDAY: Miss Pym's report\n"
+  for day in Day.all {
+    shouts = slips[Int(day)]
+    for heard in 0..=shouts {
+      if heard > 0 { bring_mother_nearer(edit game) }
+      for line in ["look", "undo", "stool"] {
+        expect game.type(line).lines().has("Mother  {mother_after(heard)}")
+      }
+    }
+
+    reply = leave(edit game, shouts)
+    count = if shouts == 1 { "1 wrong note" } else { "{shouts} wrong notes" }
+    expect reply.contains(if shouts == 0 { "Nobody suspects" } else { "But after {count}," })
+
+    report.add("  {day.title.pad_end(18)} {if shouts == 0 { "flawless" } else { count }}\n")
+    if day is :friday { expect reply.contains(report) }
+  }
+}

@@ -58,6 +58,9 @@ fn Game.view(self) -> List<Text> {
   claim (drawn + [story.mother_line(@attempt.wrong_notes)]).is_prefix_of(result)
   claim result.size == drawn.size + (if @attempt.is_cornered() { 2 } else { 1 })
 
+  // Once Mother has heard a wrong note, she doesn't forget it that day.
+  claim if @wrong_notes_today > 0 { result[drawn.size] != "Mother  upstairs, suspecting nothing" }
+
   var lines = screen.draw(@attempt.house, @attempt.state)
   lines.push(story.mother_line(@attempt.wrong_notes))
   if @attempt.is_cornered() {
@@ -75,6 +78,11 @@ pub fn Game.respond(edit self, command: Command) -> List<Text> {
   claim if command is :look | :hint | :help | :unknown { identical(self, old self) }
   claim if command is :walk(moves) { has_walked(old self, self, moves) }
   claim if command is :quit { identical(self, Game { ..old self, is_over: true }) }
+
+  // The number at the way out is the one that goes on Saturday's report.
+  claim every mark in @marks[(old @marks).size..] {
+    result.has(diary.escape(mark.day, mark.wrong_notes))
+  }
 
   // Going back moves the pupil, the calls and the cat. It never moves Mother or mends the report.
   claim if command is :undo(_) | :stool { only_pupil_moved(old self, self) }
@@ -169,6 +177,7 @@ spec fn is_day_done(before: Game, after: Game) -> Bool {
 fn Game.walk(edit self, moves: [Move]) -> List<Text> {
   claim has_walked(old self, self, moves)
   claim @is_over or ends_with(result, @view())
+  claim if @marks != old @marks { result.has(diary.escape(old @day, old @wrong_notes_today)) }
 
   spec whole = route.walked(@attempt.house, @attempt.state, moves)
   var lines = List<Text>(), raised = Set<Topic>()
