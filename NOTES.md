@@ -1,7 +1,7 @@
 # Notes
 
 ## Open questions about the spec
-- Should Mother remember catching you? Here she doesn't: a clean try afterward ends with "Nobody suspects a thing", though one wrong note brings questions at supper. Only Saturday's report counts the earlier tries.
+None.
 
 ## Rules that must always hold
 1. Every house has a way out that arouses no suspicion.
@@ -12,6 +12,7 @@
 6. Nothing moves until I do: a line that isn't understood, a question or a bump into a wall costs nothing.
 7. Each weekday's piece is longer than the last, and its house is stranger.
 8. After a shout, I'm told that there's no quiet way on exactly when there's none.
+9. Once Mother has heard a wrong note, nothing that day says that she suspects nothing, and the number at the way out is the one in Saturday's report.
 
 ## Other rules
 - The piece needn't be finished before you leave, even if you never get past its first bar. It goes round again after its last note, and the way out is open at any time.
@@ -28,6 +29,7 @@
 - The step that shoves the cat is safe too. The cat then goes for good, and leaves the rug that it sat on.
 - A line with a typing mistake takes no steps at all, unless it still spells steps: `wes` and `new` are steps. Steps left on a line after a wall, a wrong note or the way out are dropped.
 - `undo` and `stool` put back the calls and the cat, but never Mother. `undo` stops at a wrong note or a `stool`.
-- Being caught starts the same house again, with Mother upstairs. Saturday's report still counts those wrong notes. Hints and undos don't count against you.
+- Being caught starts the same house again, and it takes three more wrong notes to bring Mother in again. For the rest of that day, whenever she's upstairs, it's "with her door open". Next morning she suspects nothing.
+- The line at the way out and Saturday's report both count all of the day's wrong notes. Hints and undos don't count against you.
 - No house can be left quietly without going back over a bar, or in fewer steps than its piece has notes.
 - Nothing is saved. The end of the input ends the game, as `quit` does.

@@ -55,14 +55,14 @@ fn Game.day_opening(self) -> List<Text> { [diary.morning(@day)] + @view() }
 
 fn Game.view(self) -> List<Text> {
   spec drawn = screen.draw(@attempt.house, @attempt.state)
-  claim (drawn + [story.mother_line(@attempt.wrong_notes)]).is_prefix_of(result)
+  claim (drawn + [story.mother_line(@attempt.wrong_notes, @wrong_notes_today)]).is_prefix_of(result)
   claim result.size == drawn.size + (if @attempt.is_cornered() { 2 } else { 1 })
 
   // Once Mother has heard a wrong note, she doesn't forget it that day.
   claim if @wrong_notes_today > 0 { result[drawn.size] != "Mother  upstairs, suspecting nothing" }
 
   var lines = screen.draw(@attempt.house, @attempt.state)
-  lines.push(story.mother_line(@attempt.wrong_notes))
+  lines.push(story.mother_line(@attempt.wrong_notes, @wrong_notes_today))
   if @attempt.is_cornered() {
     lines.push(story.cornered(can_undo: not @attempt.past.is_empty()))
   }
@@ -239,7 +239,7 @@ fn Game.after_wrong_note(edit self, before: State) -> List<Text> {
 }
 
 fn Game.after_escape(edit self) -> List<Text> {
-  escape = diary.escape(@day, @attempt.wrong_notes)
+  escape = diary.escape(@day, @wrong_notes_today)
   @marks.push(Mark { day: @day, wrong_notes: @wrong_notes_today })
   tomorrow = Day.all.get(Int(@day) + 1) else {
     @is_over = true

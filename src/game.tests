@@ -58,7 +58,7 @@ test "each wrong note has its own shout, and the Mother line says where she has 
   third = game.type("e").lines().map(line => Text(line))
   expect third[0] == "The rug makes no sound at all, with the tune at C."
   expect third[1].starts_with("\"From the top!\" The last footsteps, and then the door.")
-  expect third.has("Mother  upstairs, suspecting nothing")
+  expect third.has("Mother  upstairs, with her door open")
 }
 
 test "a loose board that's only wrong the second time is told what should have followed" {

@@ -58,14 +58,17 @@ pub fn hint(hint: Hint) -> Text {
   "Great-Aunt Maud's portrait murmurs: \"{advice}.\""
 }
 
-pub fn mother_line(wrong_notes: Int) -> Text {
-  place = match wrong_notes {
-    0 => "upstairs, suspecting nothing"
-    1 => "on the stairs, listening"
-    else => "just outside the door: one more wrong note will do it"
-  }
+// The wrong notes of this try say where she is. She remembers those of the whole day.
+pub fn mother_line(wrong_notes: Int, wrong_notes_today: Int) -> Text {
+  claim (result == "Mother  upstairs, suspecting nothing")
+    == (wrong_notes == 0 and wrong_notes_today == 0)
 
-  "Mother  {place}"
+  match wrong_notes {
+    0 if wrong_notes_today == 0 => "Mother  upstairs, suspecting nothing"
+    0 => "Mother  upstairs, with her door open"
+    1 => "Mother  on the stairs, listening"
+    else => "Mother  just outside the door: one more wrong note will do it"
+  }
 }
 
 // Says what was wrong with a step onto this tile, from this place in the piece.
