@@ -92,3 +92,27 @@ test "the wrong notes before and after being caught are counted together" with s
       """)
   })
 }
+
+// Returns the reply to each of these lines, with the opening first.
+fn replies(arguments: Str, lines: [Str]) -> List<Text> {
+  run = run_command(arguments, input: lines.join("\n"))
+  expect run.exit_code == 0
+  run.stdout.trim_end().split_text("\n\n").list().last_items(lines.size + 1).map(each => Text(each))
+}
+
+test "a hint to undo can be typed back" with scenarios {
+  with_tool(() => {
+    said = replies("--week 42 --day tuesday", ["seesnw", "hint", "undo 3", "hint"])
+    expect said[2].contains("Undo 3 steps.")
+    expect said[3] == replies("--week 42 --day tuesday", ["seesnw", "uuu"])[2]
+    expect said[4].contains("I always went n e e e.")
+  })
+}
+
+test "so can a hint to undo more than a thousand steps" with scenarios {
+  with_tool(() => {
+    dead_end = "eeneswsww" + "ns".repeat(600)
+    said = replies("--week 42", [dead_end, "hint", "Undo 1201 steps", "hint"])
+    expect said[2].contains("Undo 1201 steps.") and said[4].contains("I always went")
+  })
+}
