@@ -1,3 +1,5 @@
+import ./story
+
 test "steps can be letters or words, in either case" {
   expect parse(each("nre", " N  RE ", "north r east"))
     == :walk([Move { direction: :north }, Move { direction: :east, intent: :go_back }])
@@ -33,3 +35,11 @@ test "any other letter spoils a line of steps, wherever it comes" {
 }
 
 expect "abcdfgijkmoptvxyz".chars.all(letter => parse("{letter}") == :unknown)
+
+type Count = Size where it >= 1
+
+test "a hint to undo reads back as that many steps, however many" (count: Count) {
+  hint = story.hint(:undo(count))
+  (_, some(advice)) = hint.cut_text("child. ") else panic("there's no advice")
+  expect parse(advice.cut('.').0) == :undo(count)
+}

@@ -142,9 +142,19 @@ fn check_step(edit game: Game, way: Way, goes_back: Bool) {
 // Following hints takes the player deep into the house, where a stray step can try anything.
 type Turn = stray(Way, goes_back: Bool) | follow_hints(u8)
 
+// Types back a hint to undo, if that's what this is. The next hint then has to lead on.
+fn obey_undo(edit game: Game, hint: Str) -> Bool {
+  (_, some(advice)) = hint.cut_text("Not that way, child. ") else return false
+  _ = game.type(advice.cut('.').0)
+  expect game.type("hint").contains("I always went ")
+  true
+}
+
 fn follow_hint(edit game: Game) {
-  (_, advice) = game.type("hint").cut_text("I always went ")
-  some(route) = advice else {
+  hint = game.type("hint")
+  if obey_undo(edit game, hint) { return }
+
+  (_, some(route)) = hint.cut_text("I always went ") else {
     _ = game.type("stool")
     return
   }
@@ -172,6 +182,7 @@ test "each step beside a whole week's way out does what the screen said it would
     for way in Way.all {
       var stray = copy game
       check_step(edit stray, way, goes_back: false)
+      if not stray.is_over { _ = obey_undo(edit stray, stray.type("hint")) }
     }
 
     follow_hint(edit game)
