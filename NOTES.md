@@ -1,7 +1,7 @@
 # Notes
 
 ## Open questions about the spec
-None.
+- Should `Undo 3 steps.` be understood with the full stop that ends Maud's sentence? Here it isn't, since only `step` or `steps` may follow the number. It moves nothing.
 
 ## Rules that must always hold
 1. Every house has a way out that arouses no suspicion.
@@ -13,6 +13,7 @@ None.
 7. Each weekday's piece is longer than the last, and its house is stranger.
 8. After a shout, I'm told that there's no quiet way on exactly when there's none.
 9. Once Mother has heard a wrong note, nothing that day says that she suspects nothing, and the number at the way out is the one in Saturday's report.
+10. If I type a hint's "Undo N steps" back, I'm at a place with a quiet way out.
 
 ## Other rules
 - The piece needn't be finished before you leave, even if you never get past its first bar. It goes round again after its last note, and the way out is open at any time.
@@ -28,6 +29,7 @@ None.
 - Calls come every 7 steps, or every 9 from Thursday. Wrong notes and the cat don't shift them, so a call during the cat's music is wasted.
 - The step that shoves the cat is safe too. The cat then goes for good, and leaves the rug that it sat on.
 - A line with a typing mistake takes no steps at all, unless it still spells steps: `wes` and `new` are steps. Steps left on a line after a wall, a wrong note or the way out are dropped.
+- `undo N` does just what N letters `u` do, with the same reply. N is written in the digits 0 to 9 alone, as a hint writes it, and is 1 or more, however large. `step` or `steps` may follow, whatever N is. Capitals and extra spaces don't matter.
 - `undo` and `stool` put back the calls and the cat, but never Mother. `undo` stops at a wrong note or a `stool`.
 - Being caught starts the same house again, and it takes three more wrong notes to bring Mother in again. For the rest of that day, whenever she's upstairs, it's "with her door open". Next morning she suspects nothing.
 - The line at the way out and Saturday's report both count all of the day's wrong notes. Hints and undos don't count against you.

@@ -10,6 +10,7 @@ pub fn parse(line: Str) -> Command {
   match typed {
     "" | "look" | "l" => :look
     "undo" => :undo(1)
+    _ if typed.starts_with("undo") => :undo(parse_undo(typed) else return :unknown)
     _ if typed.chars.all(letter => letter == 'u') => :undo(typed.size)
     "stool" => :stool
     "hint" => :hint
@@ -17,6 +18,18 @@ pub fn parse(line: Str) -> Command {
     "quit" | "q" => :quit
     else => :walk(parse_moves(typed) else return :unknown)
   }
+}
+
+// Returns the N of `undo N`, `undo N step` or `undo N steps`.
+fn parse_undo(typed: Str) -> Size? {
+  digits = match typed.words().list() {
+    ["undo", number] | ["undo", number, "step" | "steps"] => number
+    else => return none
+  }
+
+  // No walk is as long as the largest Size, so any count from there up does the same thing.
+  count = try digits.bytes.parse_size_clamped()
+  if count > 0 { count } else { none }
 }
 
 // One slip spoils the whole line, so that a typing mistake never moves anyone.

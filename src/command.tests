@@ -36,6 +36,28 @@ test "any other letter spoils a line of steps, wherever it comes" {
 
 expect "abcdfgijkmoptvxyz".chars.all(letter => parse("{letter}") == :unknown)
 
+test "undo with a number is that many letters u, however it's spaced or capitalized" {
+  count = each(1, 2, 10, 1000)
+  line = each(
+    "undo {count}",
+    "undo {count} step",
+    "undo {count} steps",
+    "  Undo   {count}  STEPS ",
+    "undo {"0".repeat(30)}{count}",
+  )
+
+  expect parse(line) == parse("u".repeat(count))
+}
+
+test "undo takes nothing else" {
+  rest = each("0", "00 steps", "-1", "+2", "three", "2 e", "1,200", "2.0", "2 3", "2steps", "steps")
+  expect parse("undo {rest}") == :unknown
+}
+
+expect ["undo2", "undone 2", "u 2", "undo 2 steps e", "undo ２"].all(
+  line => parse(line) == :unknown
+)
+
 type Count = Size where it >= 1
 
 test "a hint to undo reads back as that many steps, however many" (count: Count) {

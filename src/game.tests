@@ -137,7 +137,7 @@ test "stool goes back to the piano, and is advised at a dead end with nothing to
 
 test "help prints the help" {
   var game = corridor("CD", "CD")
-  expect game.type("help").starts_with(story.help)
+  expect game.type("help").starts_with(story.help) and story.help.contains("undo 3 ")
 }
 
 test "the household remarks on a call and on a second try, once to a line" {

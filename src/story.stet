@@ -20,7 +20,8 @@ pub const help = """
             A line stops early at a wall or a wrong note.
   r         before a step, as in re: I mean this note as the start of the bar.
             You only need it when that note is also the next one.
-  undo      take back a step (u for short, uuu for three), but not a wrong note
+  undo      take back a step (u for short), but not a wrong note
+  undo 3    take back three, or any other number (so do uuu and undo 3 steps)
   stool     scuttle back to the piano and begin again. Mother stays put.
   hint      ask the portrait of Great-Aunt Maud, who used to do this herself
   look      show the house again (so does an empty line)
@@ -51,7 +52,8 @@ pub fn cornered(can_undo: Bool) -> Text {
 pub fn hint(hint: Hint) -> Text {
   advice = match hint {
     :steps(moves) => "I always went {moves.map(move => move.spelling()).join(" ")}"
-    :undo(count) => "Not that way, child. Undo {count.with_noun("step", "steps")}"
+    // This gets typed back, so the count can't have the commas that with_noun would put in.
+    :undo(count) => "Not that way, child. Undo {count} {if count == 1 { "step" } else { "steps" }}"
     :stool => "Hopeless from there. Back to the stool"
   }
 
