@@ -119,7 +119,13 @@ pub fn Attempt.hint(self) -> Hint {
   if hopeful == 0 { :stool } else { :undo(@past.size - hopeful + 1) }
 }
 
-spec fn can_escape(house: House, from: State) -> Bool {
+pub fn Attempt.has_quiet_way(self) -> Bool {
+  claim result == can_escape(@house, @state)
+
+  solver.way_out(@house, @state) is not none
+}
+
+pub spec fn can_escape(house: House, from: State) -> Bool {
   any moves: List<Move> { route.escapes(house, from, moves) }
 }
 

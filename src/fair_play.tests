@@ -126,6 +126,10 @@ fn check_step(edit game: Game, way: Way, goes_back: Bool) {
   symbol = before.at(target)
   expect reply.contains("From the top!") == (symbol != '>' and not before.is_safe(symbol))
   if reply.contains("From the top!") { check_reason(reply, before, symbol) }
+
+  // After a shout, and at no other time, the player is told if Maud has no way on to offer.
+  expect reply.contains("no quiet way")
+    == (reply.contains("From the top!") and not game.type("hint").contains("I always went "))
   if symbol == '>' or reply.contains("marched back") { return }
 
   after = read_screen(reply)

@@ -232,10 +232,15 @@ fn topic_of(outcome: Outcome, before: State, after: State) -> Topic? {
 fn Game.after_wrong_note(edit self, before: State) -> List<Text> {
   tile = @attempt.house.tile(@attempt.state.spot)
   reason = story.mistake(tile, @attempt.house.piece, before.place)
-  shout = [reason] + story.shout(@attempt.wrong_notes)
+  var lines = [reason] + story.shout(@attempt.wrong_notes)
   @wrong_notes_today += 1
-  if @attempt.is_caught() { @attempt = Attempt(@attempt.house) }
-  shout + @view()
+  if @attempt.is_caught() {
+    @attempt = Attempt(@attempt.house)
+  } else if not @attempt.has_quiet_way() {
+    lines.push(story.no_quiet_way)
+  }
+
+  lines + @view()
 }
 
 fn Game.after_escape(edit self) -> List<Text> {

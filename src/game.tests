@@ -135,6 +135,19 @@ test "stool goes back to the piano, and is advised at a dead end with nothing to
   expect reply.starts_with(story.back_at_stool) and reply.contains("[A]G B")
 }
 
+test "a hopeless slip is pointed out in that reply only, even though some step is safe" {
+  var game = corridor("GCDB", "CD")
+  reply = game.type("e")
+  expect reply.lines()[2] == story.no_quiet_way and not reply.contains("Every step from here")
+  expect not game.type(each("look", "hint", "e", "n", "undo", "xyzzy")).contains("no quiet way")
+}
+
+test "the slip that brings Mother in is never called hopeless" {
+  var game = corridor("GGG", "CD")
+  for _ in 0..2 { expect game.type("e").contains("no quiet way") }
+  expect not game.type("e").contains("no quiet way")
+}
+
 test "help prints the help" {
   var game = corridor("CD", "CD")
   expect game.type("help").starts_with(story.help) and story.help.contains("undo 3 ")

@@ -149,3 +149,27 @@ test "an undo that isn't understood moves nothing" with scenarios {
     }
   })
 }
+
+const hopeless = """
+  "From the top!" Footsteps on the stairs.
+  There's no quiet way on from here. Type stool to begin again from the piano.
+   ┌
+  """
+
+test "a slip with no quiet way on says so once, between the shout and the map" with scenarios {
+  with_tool(() => {
+    said = replies("--week 42 --day friday", ["eneeesse", "look", "hint"])
+    expect said[1].contains(hopeless) and not said[1].contains("Every step from here")
+    expect not said[2].contains("no quiet way") and not said[3].contains("no quiet way")
+    expect said[3].contains("Hopeless from there.")
+  })
+}
+
+test "a hopeless slip can have both warnings, and one with a way on has neither" with scenarios {
+  with_tool(() => {
+    said = replies("--week 42", ["eeneesss", "stool", "en"])
+    expect said[1].contains(hopeless)
+    expect said[1].ends_with("listening\nEvery step from here would give you away. Try stool.")
+    expect said[3].contains("right to the bottom.\n ┌") and said[3].ends_with("will do it")
+  })
+}

@@ -45,6 +45,9 @@ pub const back_at_stool = "You scuttle back to the stool and take a breath."
 pub const nothing_to_undo =
   "There's no more to take back. Type stool to begin again from the piano."
 
+pub const no_quiet_way =
+  "There's no quiet way on from here. Type stool to begin again from the piano."
+
 pub fn cornered(can_undo: Bool) -> Text {
   "Every step from here would give you away. Try {if can_undo { "undo" } else { "stool" }}."
 }
