@@ -84,11 +84,23 @@ pub fn Game.respond(edit self, command: Command) -> List<Text> {
     result.has(diary.escape(mark.day, mark.wrong_notes))
   }
 
+  // After a shout that doesn't bring her in, the line above the map says if there's no way on.
+  claim if @wrong_notes_today > old @wrong_notes_today {
+    is_just_above(story.no_quiet_way, @view(), result) == is_stranded(@attempt)
+  }
+
   // Going back moves the pupil, the calls and the cat. It never moves Mother or mends the report.
   claim if command is :undo(_) | :stool { only_pupil_moved(old self, self) }
   claim if command is :undo(count) { is_undone(old @attempt, @attempt, count) }
   claim if command is :stool {
     @attempt.state == walk.start(@attempt.house) and @attempt.past.is_empty()
+  }
+
+  // Undoing as far as Maud says leads to a place with a quiet way out.
+  claim if (old @attempt).hint() returns advice {
+    if command is :undo(count) and advice == :undo(count) {
+      attempt.can_escape(@attempt.house, @attempt.state)
+    }
   }
 
   match command {
@@ -107,6 +119,15 @@ pub fn Game.respond(edit self, command: Command) -> List<Text> {
       [story.giving_up]
     }
   }
+}
+
+spec fn is_just_above(line: Str, last: [Text], lines: [Text]) -> Bool {
+  last.size < lines.size and lines[lines.size - last.size - 1] == line
+}
+
+// Mother has come down, and there's no getting out from here without another wrong note.
+spec fn is_stranded(now: Attempt) -> Bool {
+  now.wrong_notes > 0 and not attempt.can_escape(now.house, now.state)
 }
 
 // Mother, the house, the day and the report are all as they were.
@@ -178,6 +199,9 @@ fn Game.walk(edit self, moves: [Move]) -> List<Text> {
   claim has_walked(old self, self, moves)
   claim @is_over or ends_with(result, @view())
   claim if @marks != old @marks { result.has(diary.escape(old @day, old @wrong_notes_today)) }
+  claim if @wrong_notes_today > old @wrong_notes_today {
+    is_just_above(story.no_quiet_way, @view(), result) == is_stranded(@attempt)
+  }
 
   spec whole = route.walked(@attempt.house, @attempt.state, moves)
   var lines = List<Text>(), raised = Set<Topic>()
