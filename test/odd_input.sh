@@ -1,5 +1,5 @@
 #!/bin/sh
-# Feeds the built game bytes that aren't text, and a very long walk.
+# Feeds the built game bytes that aren't text, very long walks and a very long number.
 set -eu
 
 printf '\377\376e\n\033[2J\n' | "$PROGRAM" --week 42 > out
@@ -14,3 +14,15 @@ printf '\377\376e\n\033[2J\n' | "$PROGRAM" --week 42 > out
 } | "$PROGRAM" --week 42 > out
 grep -q 'Great-Aunt Maud' out
 [ "$(grep -c 'From the top' out)" = 0 ]
+
+# A hint to undo a million steps can be typed back, and so can a number with a million digits.
+{
+  printf eeneswsww
+  yes ns | head -n 500000 | tr -d '\n'
+  printf '\nhint\nundo 1000001 steps\nhint\nundo '
+  yes 9 | head -n 1000000 | tr -d '\n'
+  printf '\n'
+} | "$PROGRAM" --week 42 > out
+grep -q 'Undo 1000001 steps' out
+grep -q 'I always went' out
+[ "$(grep -c 'no more to take back' out)" = 1 ]
