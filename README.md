@@ -27,7 +27,7 @@ Step with `n`, `e`, `s` and `w`, as many to a line as you like. Here `ee` plays 
 
 - Each step has to land on the first note of **Coming**, or on the first note of **Again**. If they're the same, put `r` before the step to go back.
 - On a step marked `*`, your friends are calling. It can be anything, and the tune waits.
-- Any other note sends the tune back to the top and brings Mother nearer. The third brings her in.
+- Any other note sends the tune back to the top and brings Mother nearer. The third brings her in, and she remembers it for the rest of the day. You stay where you stand after the first two, and are told if that leaves no quiet way on.
 - Later days bring silent rugs (`~`), a cat (`&`) who buys five steps of anything once he's shoved onto the keys, loose boards that sound twice (small letters), and wardrobes that lead to each other (digits).
 
 The other commands are `undo`, `stool`, `hint`, `look`, `help` and `quit`. `undo 3` takes back three steps, as do `undo 3 steps` and `uuu`.
@@ -45,13 +45,16 @@ One step, in any house:
 The game, once a line has been read as a command:
 - `look`, `hint`, `help` and a line that isn't understood change nothing. A line of steps stops at a wall, a wrong note or the way out, and the bump itself changes nothing.
 - Each wrong note brings Mother one stage nearer, and counts toward the day's mark. The third starts the same house again. The way out records the mark, and starts the next day's house or ends the week.
+- Once Mother has heard a wrong note, the Mother line doesn't have her "suspecting nothing" again that day. The line at the way out is made from the mark that goes on the report. Putting that mark into words is only tested.
+- After a wrong note, the line above the map is "There's no quiet way on from here…" exactly when Mother hasn't come in and there's no quiet way out. That no other reply says so is only tested.
 - `undo` takes back just the steps asked for, as far as the last wrong note or `stool`. `stool` puts back the start of the house. Neither moves Mother or changes a mark.
-- Until the game is over, every reply ends with the screen and the Mother line for how things then stand. A warning follows exactly when no step is safe. What those lines say is only tested.
+- Until the game is over, every reply ends with the screen and the Mother line for how things then stand. A warning follows exactly when no step is safe. What else those lines say is only tested.
 - Every beat of the forecast behind **Coming** is right. Stepping on an ordinary board with its first note is never wrong, and nor is a step that it says is hidden. After such a step the other beats each move up by one, unless you shoved the cat, went outside or typed `r`.
 
 The search and the houses:
 - The search misses no quiet way out, and finds none longer than it need be. So a hint gives steps exactly when there's still a quiet way out.
 - At a dead end, a hint undoes as far as a place with a quiet way out, and one step fewer wouldn't do. It sends you to the stool only if undoing all that you can wouldn't help.
+- Undoing as many steps as a hint says leaves you at that place. That its words can be typed back as that number is only tested.
 - The builder changes nothing in a day's planned house but the notes of its boards. Calls come every 7 steps, or every 9 from Thursday.
 
 ### Checked at run time
@@ -65,6 +68,7 @@ These are proved of every house and hint that you're given, but only because the
 - The text of the Coming, Again and Call lines: at every note of the five pieces, with every timing of the call and the cat, against a version that's worked out from the score alone.
 - The map, that a player who reads only the screen can tell what a step will do, that the reason for a shout names the note that was missed, and that nothing said puts Mother in the wrong place: examples, generated games and a few whole weeks.
 - That each plan is read as it's drawn, that each piece is longer, and that each day adds an oddity: all five days. That a quiet way out can't avoid the new oddity: two weeks.
+- That the Mother line, the way out and the report agree with the shouts that a player has counted: generated weeks, with up to seven wrong notes a day.
 - That the cat's music lasts five steps: examples.
 - Reading commands and options, printing the replies, the words of the Mother line, the shouts, hints and report, and the story: examples.
 
