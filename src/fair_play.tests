@@ -252,6 +252,7 @@ fn leave(edit game: Game, shouts: Int) -> Text {
 }
 
 test "no wrong note is forgotten that day, or held over" (week: Week, slips: [Slips; 5]) {
+  set_time_limit(120s)  // Each run builds and plays a whole week.
   var game = Game(week, :monday), report = "SATURDAY: Miss Pym's report\n"
   for day in Day.all {
     shouts = slips[Int(day)]
