@@ -1,7 +1,8 @@
 # Notes
 
 ## Open questions about the spec
-- Should `Undo 3 steps.` be understood with the full stop that ends Maud's sentence? Here it isn't, since only `step` or `steps` may follow the number. It moves nothing.
+- In an unfinished week, may `--day` name a day between the one that I began on and the one that I'm on? Here it may not: "the day that I have reached" is taken to be today.
+- Should `--afresh` remember the hints and wrong notes of the week that it drops? Here it doesn't, so a way out that was learned from Maud can earn a gold star on a later go.
 
 ## Rules that must always hold
 1. Every house has a way out that arouses no suspicion.
@@ -9,11 +10,15 @@
 3. Any other note that Mother hears brings "From the top!" and brings her nearer.
 4. My friends call at regular intervals. A call drowns out exactly one step, whatever I step on.
 5. The coming notes and the next call are always shown, and what's shown is true.
-6. Nothing moves until I do: a line that isn't understood, a question or a bump into a wall costs nothing.
+6. Nothing moves until I do: a line that isn't understood, a question or a bump into a wall moves nothing. Only a hint costs anything, and only in the practice book's score.
 7. Each weekday's piece is longer than the last, and its house is stranger.
 8. After a shout, I'm told that there's no quiet way on exactly when there's none.
 9. Once Mother has heard a wrong note, nothing that day says that she suspects nothing, and the number at the way out is the one in Saturday's report.
 10. If I type a hint's "Undo N steps" back, I'm at a place with a quiet way out.
+11. With a practice book, stopping makes no difference: wherever I stop and carry on, every later reply is what it would have been. So I can't make Mother forget by quitting.
+12. A best is never lost or replaced by a worse one.
+13. A gold star is only given for a shortest quiet way out with no hint.
+14. With a practice book, no opening or reply is printed until it has been saved. A refusal or a failure leaves the file as it was.
 
 ## Other rules
 - The piece needn't be finished before you leave, even if you never get past its first bar. It goes round again after its last note, and the way out is open at any time.
@@ -29,9 +34,14 @@
 - Calls come every 7 steps, or every 9 from Thursday. Wrong notes and the cat don't shift them, so a call during the cat's music is wasted.
 - The step that shoves the cat is safe too. The cat then goes for good, and leaves the rug that it sat on.
 - A line with a typing mistake takes no steps at all, unless it still spells steps: `wes` and `new` are steps. Steps left on a line after a wall, a wrong note or the way out are dropped.
-- `undo N` does just what N letters `u` do, with the same reply. N is written in the digits 0 to 9 alone, as a hint writes it, and is 1 or more, however large. `step` or `steps` may follow, whatever N is. Capitals and extra spaces don't matter.
+- `undo N` does just what N letters `u` do, with the same reply. N is written in the digits 0 to 9 alone, as a hint writes it, and is 1 or more, however large. `step` or `steps` may follow, whatever N is, and the line may end in one full stop. Capitals and extra spaces don't matter.
 - `undo` and `stool` put back the calls and the cat, but never Mother. `undo` stops at a wrong note or a `stool`.
 - Being caught starts the same house again, and it takes three more wrong notes to bring Mother in again. For the rest of that day, whenever she's upstairs, it's "with her door open". Next morning she suspects nothing.
-- The line at the way out and Saturday's report both count all of the day's wrong notes. Hints and undos don't count against you.
+- The line at the way out and Saturday's report both count all of the day's wrong notes. Hints and undos don't count against you there.
 - No house can be left quietly without going back over a bar, or in fewer steps than its piece has notes.
-- Nothing is saved. The end of the input ends the game, as `quit` does.
+- Without `--book`, nothing is saved or scored. The end of the input ends the game, as `quit` does, and neither finishes the week.
+- A week is unfinished from its opening until Saturday's report, even if no step has been taken.
+- A score's steps run from the stool through the way out. Wrong ones count. Bumps, undone steps, and those before the last `stool` or catch don't. Its wrong notes and hints are all of that day's, whatever Maud answered.
+- A book that's in use or damaged is reported as that, before `--week` and `--day` are compared with it.
+- A folder, a pipe or a device gets `can't use`. So does a book that's removed or replaced during a game, which then stops rather than write over what's there.
+- A save replaces the file, so its folder has to be writable too. A symbolic link is followed, and a second hard link keeps the old book.
