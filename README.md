@@ -30,7 +30,7 @@ Step with `n`, `e`, `s` and `w`, as many to a line as you like. Here `ee` plays 
 - Any other note sends the tune back to the top and brings Mother nearer. The third brings her in, and she remembers it for the rest of the day. You stay where you stand after the first two, and are told if that leaves no quiet way on.
 - Later days bring silent rugs (`~`), a cat (`&`) who buys five steps of anything once he's shoved onto the keys, loose boards that sound twice (small letters), and wardrobes that lead to each other (digits).
 
-The other commands are `undo`, `stool`, `hint`, `look`, `help` and `quit`. `undo 3` takes back three steps, as do `undo 3 steps` and `uuu`.
+The other commands are `undo`, `stool`, `hint`, `look`, `help` and `quit`. `undo 3` takes back three steps, as do `undo 3 steps` and `uuu`. It may end in a full stop, as Maud's hint does.
 
 ## What's proved, and what isn't
 The proofs cover calls that return. None says that the game can't panic or hang.

@@ -20,9 +20,10 @@ pub fn parse(line: Str) -> Command {
   }
 }
 
-// Returns the N of `undo N`, `undo N step` or `undo N steps`.
+// Returns the N of `undo N`, `undo N step` or `undo N steps`. It may end in a full stop, as
+// Maud's hint does.
 fn parse_undo(typed: Str) -> Size? {
-  digits = match typed.words().list() {
+  digits = match typed.trim_suffix(".").words().list() {
     ["undo", number] | ["undo", number, "step" | "steps"] => number
     else => return none
   }

@@ -43,6 +43,10 @@ test "undo with a number is that many letters u, however it's spaced or capitali
     "undo {count} step",
     "undo {count} steps",
     "  Undo   {count}  STEPS ",
+    "undo {count}.",
+    "undo {count} step.",
+    "Undo {count} steps. ",
+    "undo {count} steps .",
     "undo {"0".repeat(30)}{count}",
   )
 
@@ -52,6 +56,10 @@ test "undo with a number is that many letters u, however it's spaced or capitali
 test "undo takes nothing else" {
   rest = each("0", "00 steps", "-1", "+2", "three", "2 e", "1,200", "2.0", "2 3", "2steps", "steps")
   expect parse("undo {rest}") == :unknown
+}
+
+test "only one full stop is allowed, and only at the end of undo with a number" {
+  expect parse(each("undo.", "undo .", "undo 0.", "undo 2..", "undo 2. steps", "uu.")) == :unknown
 }
 
 expect ["undo2", "undone 2", "u 2", "undo 2 steps e", "undo ２"].all(
@@ -64,4 +72,5 @@ test "a hint to undo reads back as that many steps, however many" (count: Count)
   hint = story.hint(:undo(count))
   (_, some(advice)) = hint.cut_text("child. ") else panic("there's no advice")
   expect parse(advice.cut('.').0) == :undo(count)
+  expect parse(advice.cut('"').0) == :undo(count)
 }
