@@ -1,0 +1,46 @@
+// How well a house was left, and the best go at each house.
+import ./builder { Week }
+import ./days { Day }
+
+pub data Score {
+  steps: Size,
+  shortest: Size,  // Maud's number: the length of the house's shortest quiet way out.
+  wrong_notes: Int,
+  hints: Int,
+}
+
+fn Score.beats(self, other: Score) -> Bool {
+  (@wrong_notes, @hints, @steps) < (other.wrong_notes, other.hints, other.steps)
+}
+
+pub fn Score.has_gold_star(self) -> Bool {
+  @wrong_notes == 0 and @hints == 0 and @steps == @shortest
+}
+
+pub fn Score.summary(self) -> Text {
+  steps = "{counted(@steps, "step")} (Maud {@shortest})"
+  star = if @has_gold_star() { ", gold star" } else { "" }
+  "{steps}, {counted(@wrong_notes, "wrong note")}, {counted(@hints, "hint")}{star}"
+}
+
+// Unlike with_noun, this puts no commas in the number.
+fn counted(count: Int, noun: Str) -> Text { "{count} {noun}{if count == 1 { "" } else { "s" }}" }
+
+pub type Bests { pub readonly scores: Map<(Week, Day), Score> }
+
+pub fn Bests.new() -> Bests { Bests { scores: Map() } }
+
+pub fn Bests.record(edit self, week: Week, day: Day, score: Score) {
+  if @scores.get((week, day)) is some(best) and not score.beats(best) { return }
+  @scores[(week, day)] = score
+}
+
+pub fn Bests.listing(self) -> List<Text> {
+  if @scores.is_empty() { return ["Nothing in the book yet."] }
+  @scores.entry_list().sorted_by(entry => (entry.key.0, Int(entry.key.1))).map(entry => {
+    (week, day) = entry.key
+    "Week {week} {capitalized(day.name)}: {entry.value.summary()}"
+  })
+}
+
+fn capitalized(word: Str) -> Text { word[..1].upper_ascii() + word[1..] }
