@@ -13,6 +13,7 @@ pub type Attempt {
   pub readonly state: State,
   pub readonly wrong_notes: Int = 0,
   pub readonly past: List<State> = [],  // What can be undone, oldest first.
+  pub readonly moves: List<Move> = [],  // The steps from the stool to here, wrong ones too.
 }
   claim @house.piece.has_place(@state.place)
   claim every state in @past { @house.piece.has_place(state.place) }
@@ -60,6 +61,7 @@ pub fn Attempt.step(edit self, move: Move) -> Outcome? {
     @past.push(@state)
   }
 
+  @moves.push(move)
   @state = taken.state
   taken.outcome
 }
@@ -71,6 +73,7 @@ pub fn Attempt.undo(edit self) -> Bool {
   claim if result { @past + [@state] == old @past } else { identical(self, old self) }
 
   @state = @past.pop() else return false
+  _ = @moves.pop()
   true
 }
 
@@ -80,6 +83,7 @@ pub fn Attempt.return_to_stool(edit self) {
   claim @wrong_notes == old @wrong_notes and @past.is_empty()
 
   @past.clear()
+  @moves.clear()
   @state = walk.start(@house)
 }
 

@@ -3,7 +3,16 @@ import ./house { Direction }
 import ./music { Intent }
 import ./walk { Move }
 
-pub type Command = walk(List<Move>) | undo(Size) | stool | hint | look | help | quit | unknown
+pub type Command =
+  | walk(List<Move>)
+  | undo(Size)
+  | stool
+  | hint
+  | book
+  | look
+  | help
+  | quit
+  | unknown
 
 pub fn parse(line: Str) -> Command {
   typed = line.trim().lower_ascii()
@@ -14,6 +23,7 @@ pub fn parse(line: Str) -> Command {
     _ if typed.chars.all(letter => letter == 'u') => :undo(typed.size)
     "stool" => :stool
     "hint" => :hint
+    "book" => :book
     "help" | "h" | "?" => :help
     "quit" | "q" => :quit
     else => :walk(parse_moves(typed) else return :unknown)

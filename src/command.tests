@@ -24,6 +24,7 @@ test parse {
   "u"     => :undo(1)
   "stool" => :stool
   "hint"  => :hint
+  "book"  => :book
   "help"  => :help
   "h"     => :help
   "q"     => :quit

@@ -6,7 +6,9 @@ import ./days { Day }
 import ./diary { Mark }
 import ./remarks { Household, Topic }
 import ./route
+import ./score { Bests, Score }
 import ./screen
+import ./solver
 import ./story
 import ./walk { Move, Outcome, State }
 
@@ -15,17 +17,19 @@ pub type Game {
   day: Day,
   attempt: Attempt,
   wrong_notes_today: Int = 0,
+  hints_today: Int = 0,
   rooms_seen: Set<Int> = Set(),
   marks: List<Mark> = [],  // One for each day that's finished.
   household: Household = Household(),
+  bests: Bests? = none,  // Without a practice book this is none, and nothing is scored.
   pub readonly is_over: Bool = false,
 }
 
-pub fn Game.new(week: Week, day: Day) -> Game {
+pub fn Game.new(week: Week, day: Day, take bests: Bests? = none) -> Game {
   claim result.week == week and result.day == day and result.marks.is_empty() and not result.is_over
   claim is_morning(result)
 
-  Game { week, day, attempt: Attempt(builder.build(week, day)) }
+  Game { week, day, attempt: Attempt(builder.build(week, day)), bests }
 }
 
 // The pupil is at the stool of today's house, with a clean record for the day.
@@ -33,6 +37,7 @@ spec fn is_morning(game: Game) -> Bool {
   game.attempt.house == builder.build(game.week, game.day)
     and is_fresh(game.attempt)
     and game.wrong_notes_today == 0
+    and game.hints_today == 0
 }
 
 spec fn is_fresh(attempt: Attempt) -> Bool {
@@ -75,7 +80,12 @@ pub fn Game.respond(edit self, command: Command) -> List<Text> {
   claim @is_over or ends_with(result, @view())
 
   // Nothing moves until the pupil does.
-  claim if command is :look | :hint | :help | :unknown { identical(self, old self) }
+  claim if command is :look | :book | :help | :unknown { identical(self, old self) }
+  claim if command is :hint {
+    @hints_today == old @hints_today + 1
+      and identical(self, Game { ..old self, hints_today: @hints_today })
+  }
+
   claim if command is :walk(moves) { has_walked(old self, self, moves) }
   claim if command is :quit { identical(self, Game { ..old self, is_over: true }) }
 
@@ -110,7 +120,11 @@ pub fn Game.respond(edit self, command: Command) -> List<Text> {
       @attempt.return_to_stool()
       [story.back_at_stool] + @view()
     }
-    :hint => [story.hint(@attempt.hint())] + @view()
+    :hint => {
+      @hints_today += 1
+      [story.hint(@attempt.hint())] + @view()
+    }
+    :book => (@bests?.listing() else [story.no_book]) + @view()
     :look => @view()
     :help => story.help.lines().map(line => Text(line)) + [""] + @view()
     :unknown => ["Step with n, e, s or w, or type help. Nothing has moved."] + @view()
@@ -268,16 +282,31 @@ fn Game.after_wrong_note(edit self, before: State) -> List<Text> {
 }
 
 fn Game.after_escape(edit self) -> List<Text> {
-  escape = diary.escape(@day, @wrong_notes_today)
+  lines = [diary.escape(@day, @wrong_notes_today)] + @record_score() + [""]
   @marks.push(Mark { day: @day, wrong_notes: @wrong_notes_today })
   tomorrow = Day.all.get(Int(@day) + 1) else {
     @is_over = true
-    return [escape, "", diary.report(@marks)]
+    return lines + [diary.report(@marks)]
   }
 
   @day = tomorrow
   @attempt = Attempt(builder.build(@week, tomorrow))
   @wrong_notes_today = 0
+  @hints_today = 0
   @rooms_seen = Set()
-  [escape, ""] + @day_opening()
+  lines + @day_opening()
+}
+
+// Returns the line that gives today's score, if there's a practice book to put it in.
+fn Game.record_score(edit self) -> List<Text> {
+  edit bests = @bests else return []
+  today = score_of(@attempt, @wrong_notes_today, @hints_today)
+  bests.record(@week, @day, today)
+  ["Today: {today.summary()}"]
+}
+
+fn score_of(finished: Attempt, wrong_notes: Int, hints: Int) -> Score {
+  shortest = solver.way_out(finished.house, walk.start(finished.house))
+    else panic("every house has a quiet way out")
+  Score { steps: finished.moves.size, shortest: shortest.size, wrong_notes, hints }
 }

@@ -87,7 +87,7 @@ test "being caught starts the same house afresh" {
 
 test "every reply that leaves the game going shows the coming notes and the next call" {
   var game = corridor("CGCD", "CD")
-  reply = game.type(each("", "help", "hint", "u", "stool", "xyzzy", "n", "e", "ee"))
+  reply = game.type(each("", "help", "hint", "book", "u", "stool", "xyzzy", "n", "e", "ee"))
   expect reply.contains("\nComing  ") and reply.contains("\nCall    ")
 }
 
@@ -151,6 +151,7 @@ test "the slip that brings Mother in is never called hopeless" {
 test "help prints the help" {
   var game = corridor("CD", "CD")
   expect game.type("help").starts_with(story.help) and story.help.contains("undo 3 ")
+  expect story.help.contains("\nbook ") and story.help.contains("--book FILE")
 }
 
 test "the household remarks on a call and on a second try, once to a line" {
@@ -198,4 +199,67 @@ test "the opening and the help fit in 80 columns" {
   var game = Game(999, :monday)
   text = game.opening().join("\n") + "\n" + game.type("help")
   expect text.lines().all(line => line.char_count() <= 80)
+}
+
+// The shortest quiet way out of Monday's house in week 42.
+const mauds_way = "eeneesseesnenesneee"
+
+// Types the lines on that Monday, with a new practice book, and returns the last reply.
+fn scored(lines: [Str]) -> Text {
+  var game = Game(42, :monday, Bests()), reply = ""
+  for line in lines { reply = game.type(line) }
+  reply
+}
+
+test "with a practice book, the day's score follows the line about Mother" {
+  expect scored([mauds_way]).contains("""
+    Nobody suspects a thing.
+    Today: 19 steps (Maud 19), 0 wrong notes, 0 hints, gold star
+
+    TUESDAY
+    """)
+}
+
+test "bumps, undone steps and those before the stool don't count, and nor do other questions" {
+  before = each("w", "een,uuu", "een,undo 99", "een,stool", "look,book,help,xyzzy")
+  expect scored(before.split(',').list() + [mauds_way]).contains("0 hints, gold star")
+}
+
+test "a wrong step counts, and so do the steps that led to it" {
+  var game = game_in("#P#\n>ACG\n#\n#\n#\n#", "CA")
+  game.bests = Bests()
+  _ = game.type("ee")
+  _ = game.type("undo")
+  expect game.type("www").contains("Today: 5 steps (Maud 1), 1 wrong note, 0 hints\n")
+}
+
+test "being caught starts the steps again, but not the wrong notes or the hints" {
+  reply = scored(["hint", "s", "stool", "s", "stool", "s", mauds_way])
+  expect reply.contains("supper.\nToday: 19 steps (Maud 19), 3 wrong notes, 1 hint\n")
+}
+
+test "every hint counts, whatever Maud answers" {
+  reply = scored(["hint", "eeneswsww", "hint", "stool", "eeneesss", "hint", "stool", mauds_way])
+  expect reply.contains("Today: 19 steps (Maud 19), 1 wrong note, 3 hints\n")
+}
+
+test "each day is scored afresh, and book lists the bests straight above the map" {
+  var game = Game(42, :monday, Bests())
+  expect game.type("book") == "Nothing in the book yet.\n{game.type("look")}"
+  for line in ["hint", mauds_way, "seeneeeeesnneeeesssseswwwsswwnwnwswwwwww"] {
+    _ = game.type(line)
+  }
+
+  expect game.type("book") == """
+    Week 42 Monday: 19 steps (Maud 19), 0 wrong notes, 1 hint
+    Week 42 Tuesday: 40 steps (Maud 40), 0 wrong notes, 0 hints, gold star
+    {game.type("look")}
+    """
+}
+
+test "without a practice book, nothing is scored" {
+  var game = Game(42, :monday)
+  expect not game.type(mauds_way).contains("Today:")
+  expect game.type("book")
+    == "You have no practice book. Start with --book FILE to keep one.\n{game.type("look")}"
 }

@@ -24,6 +24,8 @@ pub const help = """
   undo 3    take back three, or any other number (so do uuu and undo 3 steps)
   stool     scuttle back to the piano and begin again. Mother stays put.
   hint      ask the portrait of Great-Aunt Maud, who used to do this herself
+  book      list your best go at each house. Start with --book FILE to keep a
+            practice book, which also keeps your place when you stop.
   look      show the house again (so does an empty line)
   quit      give in and practice
 
@@ -41,6 +43,8 @@ pub const bump = "Something is in the way. You stop short, without a sound."
 pub const giving_up = "You sit down and actually practice. Your mother wonders what's wrong."
 
 pub const back_at_stool = "You scuttle back to the stool and take a breath."
+
+pub const no_book = "You have no practice book. Start with --book FILE to keep one."
 
 pub const nothing_to_undo =
   "There's no more to take back. Type stool to begin again from the piano."
