@@ -31,6 +31,21 @@ pub fn Attempt.new(take house: House) -> Attempt {
   Attempt { state: walk.start(house), house }
 }
 
+// Walks an attempt's moves again from the stool, which also brings back what can be undone.
+// `wrong_notes` includes any from before the last `stool`. Returns none if no attempt that's still
+// going on could have got there.
+pub fn Attempt.retrace(take house: House, moves: [Move], wrong_notes: Int) -> Attempt? {
+  if not 0 <= wrong_notes < patience { return none }
+  var attempt = Attempt(house)
+  for move in moves {
+    _ = try attempt.step(move)
+    if attempt.wrong_notes > wrong_notes { return none }
+  }
+
+  attempt.wrong_notes = wrong_notes
+  attempt
+}
+
 pub fn Attempt.is_caught(self) -> Bool {
   claim result == (@wrong_notes >= 3)
 

@@ -38,3 +38,11 @@ test "a hint leads on, or back out of a dead end, or back to the stool" {
   expect attempt.step(east) == :wrong
   expect attempt.hint() == :stool
 }
+
+test "moves are only retraced if they can be made, with no more wrong notes than Mother heard" {
+  house = House("P\nACGGG", Piece("CD"), 9)
+  expect Attempt.retrace(house, [east, east], each(1, 2)) is not none
+  expect Attempt.retrace(house, [east, east], each(-1, 0, 3)) is none
+  expect Attempt.retrace(house, [east; 4], 2) is none
+  expect Attempt.retrace(house, [Move { direction: :north }], 0) is none
+}

@@ -1,5 +1,8 @@
 // A week of piano practice: takes a typed line, and returns the lines to print.
+part game_book
+
 import ./attempt { Attempt }
+import ./book { Book, Bookmark }
 import ./builder { Week }
 import ./command { Command }
 import ./days { Day }

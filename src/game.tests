@@ -263,3 +263,49 @@ test "without a practice book, nothing is scored" {
   expect game.type("book")
     == "You have no practice book. Start with --book FILE to keep one.\n{game.type("look")}"
 }
+
+// Quits, and carries on from the practice book.
+fn stopped(take game: Game) -> Game {
+  _ = game.type("quit")
+  kept = game.book() else panic("there's no book")
+  bookmark = kept.bookmark else panic("the week was dropped")
+  Game.resume(bookmark, kept.bests) else panic("the bookmark was refused")
+}
+
+// Following Maud takes the pupil deep into the house, past the cat, and on to the next day.
+type Turn = follow_maud(steps: u8) | stray(Move) | undo(u8) | stool | hint | book
+
+fn Game.command_for(self, turn: Turn) -> Command {
+  match turn {
+    :follow_maud(steps) => {
+      moves = solver.way_out(@attempt.house, @attempt.state) else return :stool
+      :walk(moves.first_items(steps))
+    }
+    :stray(move) => :walk([move, move])
+    :undo(count) => :undo(count % 8)
+    :stool => :stool
+    :hint => :hint
+    :book => :book
+  }
+}
+
+test "stopping after every line changes no reply" (week: Week, day: Day, turns: [Turn; 10]) {
+  set_time_limit(120s)  // Each stop builds the house again.
+  var steady = Game(week, day, Bests()), stopping = copy steady
+  for turn in turns {
+    if steady.is_over { return }
+    stopping = stopped(stopping)
+    typed = steady.command_for(turn)
+    expect stopping.respond(typed) == steady.respond(typed) and stopping == steady
+  }
+}
+
+test "a resumed game opens with that day's news, and the map as it was left" {
+  var game = Game(42, :monday, Bests())
+  for line in [mauds_way, "sn"] { _ = game.type(line) }
+  opening = stopped(game).reopening().join("\n")
+  expect opening.contains("(week 42)") and opening.contains("\nTUESDAY: ")
+  expect opening.ends_with(
+    "calling.\nYou find your place in the practice book.\n{game.type("look")}"
+  )
+}

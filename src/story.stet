@@ -44,6 +44,8 @@ pub const giving_up = "You sit down and actually practice. Your mother wonders w
 
 pub const back_at_stool = "You scuttle back to the stool and take a breath."
 
+pub const found_place = "You find your place in the practice book."
+
 pub const no_book = "You have no practice book. Start with --book FILE to keep one."
 
 pub const nothing_to_undo =
