@@ -1,4 +1,6 @@
-// What a practice book holds.
+// What a practice book holds, and how it's written as bytes.
+import bytes { Bytes }
+import crc
 import ./builder { Week }
 import ./days { Day }
 import ./diary { Mark }
@@ -10,6 +12,8 @@ pub data Book {
   bests: Bests,
   bookmark: Bookmark?,  // This is none unless a week is unfinished.
 }
+
+pub Book is Bytes { is_saved = true }
 
 pub fn Book.new() -> Book { Book { bests: Bests(), bookmark: none } }
 
@@ -25,4 +29,20 @@ pub data Bookmark {
   rooms_seen: Set<Int>,
   marks: List<Mark>,
   household: Household,
+}
+
+// A book's file has this line, then a checksum of the rest, and then the Book.
+pub const title = "The Floorboards Know the Tune: practice book\n"
+
+pub fn Book.encode(self) -> List<u8> {
+  body = bytes.encode(self)
+  concat([title, crc.crc32(0, body).be_bytes(), body])
+}
+
+// Returns none if these bytes are something else, or are cut short or damaged.
+pub fn Book.decode(saved: [u8]) -> Book? {
+  rest = try saved.strip_prefix(title)
+  checksum = try rest.be32(0)
+  body = rest[4..]
+  if checksum == crc.crc32(0, body) { bytes.try_decode<Book>(body) } else { none }
 }

@@ -267,7 +267,8 @@ test "without a practice book, nothing is scored" {
 // Quits, and carries on from the practice book.
 fn stopped(take game: Game) -> Game {
   _ = game.type("quit")
-  kept = game.book() else panic("there's no book")
+  saved = game.book()?.encode() else panic("there's no book")
+  kept = Book.decode(saved) else panic("the book was refused")
   bookmark = kept.bookmark else panic("the week was dropped")
   Game.resume(bookmark, kept.bests) else panic("the bookmark was refused")
 }

@@ -1,5 +1,6 @@
 // What's called up and down the house while the pupil walks. Mother moves about, so a remark
 // doesn't say where she is.
+import bytes { Bytes }
 
 pub type Topic = call | again | progress | shove | modern
 
@@ -50,6 +51,9 @@ fn lines_on(topic: Topic) -> List<Text> {
 
 // Takes each topic's remarks in turn, so that none comes twice running.
 pub type Household { turns: Map<Topic, Int> }
+  claim every topic, turn in @turns { 0 <= turn < lines_on(topic).size }
+
+pub Household is Bytes
 
 pub fn Household.new() -> Household { Household { turns: Map() } }
 

@@ -1,4 +1,5 @@
 // How well a house was left, and the best go at each house.
+import bytes { Bytes }
 import ./builder { Week }
 import ./days { Day }
 
@@ -27,6 +28,8 @@ pub fn Score.summary(self) -> Text {
 fn counted(count: Int, noun: Str) -> Text { "{count} {noun}{if count == 1 { "" } else { "s" }}" }
 
 pub type Bests { pub readonly scores: Map<(Week, Day), Score> }
+
+pub Bests is Bytes
 
 pub fn Bests.new() -> Bests { Bests { scores: Map() } }
 

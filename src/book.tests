@@ -1,0 +1,34 @@
+import ./command
+import ./game { Game }
+
+// A book with a best, a mark for Saturday, a wrong note and something to undo.
+fn used_book() -> Book {
+  var game = Game(42, :monday, Bests())
+  for line in ["eeneesseesnenesneee", "hint", "sn", "stool", "see"] {
+    _ = game.respond(command.parse(line))
+  }
+
+  game.book() else panic("there's no book")
+}
+
+test "a book reads back as it was written" {
+  book = each(Book(), used_book())
+  expect Book.decode(book.encode()) == book
+}
+
+test "a book that's cut short anywhere, or has something after it, is refused" {
+  saved = used_book().encode()
+  for size in 0..saved.size { expect Book.decode(saved[..size]) is none }
+  expect Book.decode(concat([saved, "\n"])) is none and Book.decode(saved + saved) is none
+}
+
+test "a book with any one byte changed is refused" {
+  saved = used_book().encode()
+  for at in 0..saved.size {
+    var damaged = copy saved
+    for flipped in 1..256 {
+      damaged[at] = saved[at] ^ u8(flipped)
+      expect Book.decode(damaged) is none
+    }
+  }
+}
