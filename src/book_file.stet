@@ -1,0 +1,98 @@
+// Keeps a practice book in its file, and keeps other games out of it.
+//
+// The lock is on the file itself, so it holds however the file is named, and ends when the game
+// does. A save puts a whole new file in the old one's place, and locks it before it gets the name.
+import file_details
+import io
+import system { Disk }
+import ./book { Book }
+
+pub table Refusal | message: LogLine {
+  not_a_book      | "that file is not a practice book, or is cut short or damaged"
+  in_use          | "that practice book is in use by another game"
+}
+
+pub type BookFile {
+  path: Path,
+  locked: io.File,
+  is_new: Bool,  // There was no file before this game, and nothing has been saved yet.
+}
+
+pub fn BookFile.open(named: Path) -> BookFile {
+  path = file_details.resolve_link(named)
+  found = io.stat(path)
+  if found is some(stat) and stat.kind is not :file | :folder { fail io.error(path, :not_file) }
+
+  locked = io.open_to_write(path, durable: false)
+  locked.lock(wait: 0s) catch io.Error { reason: :busy, .. } { fail Refusal.in_use }
+
+  // If the name has moved on since it was opened, another game has just saved.
+  if not leads_to(path, locked) { fail Refusal.in_use }
+  BookFile { path, is_new: found is none and locked.size() == 0, locked }
+}
+
+fn leads_to(path: Path, file: io.File) -> Bool {
+  io.stat(path) is some(stat) and stat.is_same_file(file.stat())
+}
+
+pub fn BookFile.read(self) -> Book {
+  if @locked.size() == 0 { return Book() }
+
+  // Some other file may be too large to read whole.
+  start = @locked.read_exact(0, book.title.size) else fail Refusal.not_a_book
+  if start != book.title.bytes { fail Refusal.not_a_book }
+  Book.decode(@locked.read_all()) else fail Refusal.not_a_book
+}
+
+// If this fails, the file is as it was.
+pub fn BookFile.save(edit self, book: Book) {
+  @locked = replace_locked(@path, @locked, book.encode()) catch e {
+    if @is_new { _ = Disk.unlink(@locked.handle) }
+    fail e
+  }
+
+  @is_new = false
+
+  // The save can't be taken back now, so it mustn't fail. Without this sync it would still survive
+  // a kill, and a power cut would leave an earlier save.
+  io.sync_parent(@path) catch _ {}
+}
+
+// Takes the steps of `io.save`, which would leave the new file unlocked for a moment.
+fn replace_locked(path: Path, current: io.File, contents: [u8]) -> io.File {
+  name = path.name() else fail io.error(path, :invalid)
+  folder = match Disk.open_to_change(:path(path)) {
+    :ok(opened) => opened
+    :failed(reason) => fail io.error(path, reason)
+  }
+
+  draft = match Disk.draft(folder, name.bytes, :writable, none) {
+    :ok(opened) => io.File.of(opened, current.name)
+    :failed(reason) => fail io.error(path, reason)
+  }
+
+  publish(draft, path, current, contents) catch e {
+    _ = Disk.unlink(draft.handle)
+    fail e
+  }
+
+  draft
+}
+
+fn publish(draft: io.File, path: Path, current: io.File, contents: [u8]) {
+  draft.lock(wait: 0s)
+  draft.add(contents)
+  draft.sync()
+
+  // Whatever has taken the book's place isn't this game's to write over.
+  if not leads_to(path, current) { fail io.error(path, :changed) }
+  outcome = Disk.publish(draft.handle, even_if_canceled: false, stays_open: true)
+  reason: system.FsError = match outcome {
+    :done => return
+    :failed(reason) => reason
+    :timed_out | :canceled | :malformed => :other
+  }
+
+  // A failing disk may have made the change all the same.
+  if not leads_to(path, draft) { fail io.error(path, reason) }
+}

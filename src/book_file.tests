@@ -1,0 +1,83 @@
+import system { FakeDisk }
+import ./score { Score }
+
+with Fs, Disk, FileInfo, FileControl = FakeDisk.new()
+
+fn book_with(steps: Size) -> Book {
+  var kept = Book()
+  kept.bests.record(42, :monday, Score { steps, shortest: 19, wrong_notes: 0, hints: 0 })
+  kept
+}
+
+fn folder_contents() -> List<(Text, List<u8>)> {
+  io.list_names(".").map(name => (name, io.read("./{name}")))
+}
+
+fn save_once(path: Path, kept: Book) {
+  var file = BookFile.open(path)
+  file.save(kept)
+}
+
+test "a missing or empty file is a new book, and what's saved there is read next time" {
+  if each(false, true) { Fs.files["mine"] = [] }
+  expect BookFile.open("mine").read() == Book()
+  save_once("mine", book_with(21))
+  expect BookFile.open("mine").read() == book_with(21) and io.list_names(".") == ["mine"]
+}
+
+test "any other file is refused" {
+  Fs.files["mine"] = each(concat(["\n"]), concat(["Dear diary,".repeat(9)]), concat([book.title]))
+  expect BookFile.open("mine").read() fails Refusal.not_a_book
+}
+
+test "a book is in use under every name, before and after a save, until it's dropped" {
+  file_details.make_symlink("mine", "link")
+  var file = BookFile.open(each("mine", "link"))
+  for steps in 20..23 {
+    expect BookFile.open("mine") fails Refusal.in_use
+    expect BookFile.open("link") fails Refusal.in_use
+    file.save(book_with(steps))
+  }
+
+  _ = take file
+  expect BookFile.open("mine").read() == book_with(22)
+  expect BookFile.open("link").read() == book_with(22)
+}
+
+test "a save that fails leaves the file as it was, even if it was missing or empty" {
+  if each(none, some(List<u8>()), some(book_with(21).encode())) is some(contents) {
+    Fs.files["mine"] = contents
+  }
+
+  before = folder_contents()
+  var file = BookFile.open("mine")
+  if each(false, true) { Fs.free_bytes = 9 } else { Fs.failing_syncs = 1 }
+  expect file.save(book_with(19)) fails io.Error { .. }
+  expect folder_contents() == before
+}
+
+test "a save succeeds exactly when the file has changed, wherever the disk fails" {
+  save_once("mine", book_with(21))
+  var file = BookFile.open("mine"), expected = book_with(19)
+  Fs.failing_changes = [each(0..8)]
+  file.save(book_with(19)) catch _ { expected = book_with(21) }
+  expect Fs.files["mine"] == expected.encode()
+}
+
+test "a power cut leaves the old book or the new one, and the new one once it's saved" {
+  save_once("mine", book_with(21))
+  cut_after = each(0..9)
+  Disk.power_loss_after = cut_after
+  save_once("mine", book_with(19)) catch _ {}
+  Disk.restart(each(0..10))
+  found = BookFile.open("mine").read()
+  expect found == book_with(19) or (found == book_with(21) and cut_after < 8)
+}
+
+test "a file that takes the book's place isn't written over" {
+  var file = BookFile.open("mine")
+  if each(false, true) { file.save(Book()) }
+  io.save("mine", "Dear diary")
+  expect file.save(Book()) fails io.Error { reason: :changed, .. }
+  expect io.read_text("mine") == "Dear diary" and io.list_names(".") == ["mine"]
+}
