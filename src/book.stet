@@ -31,6 +31,12 @@ pub data Bookmark {
   household: Household,
 }
 
+// Whether these options may be given while this week is unfinished.
+pub fn Bookmark.agrees_with(self, week: Week?, day: Day?) -> Bool {
+  first_day = @marks.first()?.day else @day
+  (week is none or week == @week) and (day is none or day == first_day or day == @day)
+}
+
 // A book's file has this line, then a checksum of the rest, and then the Book.
 pub const title = "The Floorboards Know the Tune: practice book\n"
 

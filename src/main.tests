@@ -1,5 +1,5 @@
 // These tests run the real main on a simulated machine.
-import server/scenarios { run_command }
+import server/scenarios { read_file_bytes, run_command }
 
 fn with_tool(scene: fn()) { scenarios.run(main, autostart: false, scene) }
 
@@ -171,5 +171,119 @@ test "a hopeless slip can have both warnings, and one with a way on has neither"
     expect said[1].contains(hopeless)
     expect said[1].ends_with("listening\nEvery step from here would give you away. Try stool.")
     expect said[3].contains("right to the bottom.\n ┌") and said[3].ends_with("will do it")
+  })
+}
+
+// The shortest quiet ways out of three of week 42's houses.
+const monday_way = "eeneesseesnenesneee"
+const tuesday_way = "seeneeeeesnneeeesssseswwwsswwnwnwswwwwww"
+const friday_way = "eneeessseennenenwnwnnwwnenwwwssswwsswseeesseseeeeeneseneeeeeeenreswnnwwnwwswwww"
+
+const found_place = "\nYou find your place in the practice book.\n ┌"
+
+// Plays these lines with the book called mine, and returns all that's printed.
+fn practice(options: Str, lines: [Str]) -> Text {
+  run = run_command("{options} --book mine".trim(), input: lines.join("\n"))
+  expect run.exit_code == 0 and run.stderr == ""
+  run.stdout
+}
+
+test "a book keeps my place and my bests from one start to the next" with scenarios {
+  with_tool(() => {
+    first = practice("--week 42", ["book", "eenee", "hint", "quit"])
+    expect first.contains("\n\nNothing in the book yet.\n ┌") and not first.contains(found_place)
+
+    second = practice("", ["undo 2 steps.", "eesseesnenesneee", "book", "sn"])
+    expect second.contains("anywhere.{found_place}") and second.contains("* on step 2 from here")
+    expect second.contains("\n\nMother: \"You always did have trouble with that bar.\"\n")
+    expect second.contains("a thing.\nToday: 19 steps (Maud 19), 0 wrong notes, 1 hint\n\nTUESDAY")
+    expect second.contains("\n\nWeek 42 Monday: 19 steps (Maud 19), 0 wrong notes, 1 hint\n ┌")
+
+    third = practice("--week 42 --day tuesday", [
+      "undo 1",
+      "seeneseensneesnsnnssnsnneeeesssseswwwsswwnwnwswwwwww",
+      "seee",
+      "stool",
+      "enseeneseseeenseersneeneswneesssswwwwwwswswwwwwwww",
+      "esnsnsnsnesensnsnnssnsnseeeeneeserseeeneeeseneessnsesesswwwwnwwwwwwswwwwwwwwnwwwsw",
+      "hint",
+      "hint",
+      friday_way,
+    ])
+    expect third.contains("on the stairs, listening\n\nThere's no more to take back.")
+    expect third.contains("supper.\nToday: 54 steps (Maud 40), 1 wrong note, 0 hints\n")
+    expect third.contains("""
+      Today: 78 steps (Maud 78), 0 wrong notes, 2 hints
+
+      SATURDAY: Miss Pym's report
+        Lightly Row        flawless
+        London Bridge      1 wrong note
+        Ode to Joy         1 wrong note
+        Twinkle, Twinkle   flawless
+        Brahms's Lullaby   flawless
+      """)
+
+    again =
+      practice("--week 42", ["w", monday_way, "sn", "stool", "sn", "stool", "sn", tuesday_way])
+    expect not again.contains(found_place) and again.contains("0 hints, gold star\n\nTUESDAY")
+    expect again.contains("\nToday: 40 steps (Maud 40), 3 wrong notes, 0 hints\n")
+
+    afresh = practice("--week 7 --afresh", ["eneeewewewewesnssnsnnsseeeeesenne", "book"])
+    expect not afresh.contains(found_place) and afresh.contains("""
+      Week 7 Monday: 33 steps (Maud 19), 0 wrong notes, 0 hints
+      Week 42 Monday: 19 steps (Maud 19), 0 wrong notes, 0 hints, gold star
+      Week 42 Tuesday: 54 steps (Maud 40), 1 wrong note, 0 hints
+      Week 42 Wednesday: 49 steps (Maud 49), 1 wrong note, 0 hints
+      Week 42 Thursday: 81 steps (Maud 63), 0 wrong notes, 0 hints
+      Week 42 Friday: 78 steps (Maud 78), 0 wrong notes, 2 hints
+       ┌
+      """)
+  })
+}
+
+// The game has to exit with this code and these words, print nothing and leave the book alone.
+fn expect_refusal(options: Str, exit_code: Int, words: Str) {
+  before = read_file_bytes("mine")
+  run = run_command(options, input: "e\n")
+  expect run.exit_code == exit_code and run.stderr.contains(words) and run.stdout == ""
+  expect read_file_bytes("mine") == before
+}
+
+test "an unfinished week may be named, with its first day or today, and no other" with scenarios {
+  with_tool(() => {
+    _ = practice("--week 42", [monday_way, tuesday_way])
+    for options in ["--week 42", "--day monday", "--day wednesday", "--week 42 --day monday"] {
+      expect practice(options, []).contains("anything goes.{found_place}")
+    }
+
+    for options in [
+      "--week 7",
+      "--day tuesday",
+      "--week 42 --day friday",
+      "--week 7 --day monday",
+    ] {
+      expect_refusal("{options} --book mine", 2, "unfinished")
+    }
+
+    _ = practice("--week 42 --day friday --afresh", [])
+    expect_refusal("--day monday --book mine", 2, "unfinished")
+    expect practice("", []).contains("that way.{found_place}")
+  })
+}
+
+test "without a book, --afresh is refused and nothing is kept" with scenarios {
+  with_tool(() => {
+    expect_refusal("--afresh", 2, "--afresh needs --book")
+    said = replies("--week 42", ["een", "book", "undo 2."])
+    expect said[2].starts_with("You have no practice book. Start with --book FILE to keep one.\n ┌")
+    expect said[3].contains("* on step 6 from here")
+    expect not run_command("--week 42").stdout.contains(found_place)
+  })
+}
+
+test "--help covers the book" with scenarios {
+  with_tool(() => {
+    help = run_command("--help").stdout
+    expect help.contains("--book FILE") and help.contains("--afresh")
   })
 }
