@@ -3,6 +3,7 @@
 ## Open questions about the spec
 - In an unfinished week, may `--day` name a day between the one that I began on and the one that I'm on? Here it may not: "the day that I have reached" is taken to be today.
 - Should `--afresh` remember the hints and wrong notes of the week that it drops? Here it doesn't, so a way out that was learned from Maud can earn a gold star on a later go.
+- What should happen if the disk fails at the very end of a save, and again while the old book is being put back? Rule 14 can't then be kept whole. Here the game stops with `can't use` and prints nothing more, but the file has that last save. Carrying on might lose a best that had been shown.
 
 ## Rules that must always hold
 1. Every house has a way out that arouses no suspicion.

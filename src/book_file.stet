@@ -44,18 +44,25 @@ pub fn BookFile.read(self) -> Book {
   Book.decode(@locked.read_all()) else fail Refusal.not_a_book
 }
 
-// If this fails, the file is as it was.
+// If this fails, the file is as it was. Only a disk that fails at the last step, and again as that
+// is taken back, leaves the new book there.
 pub fn BookFile.save(edit self, book: Book) {
-  @locked = replace_locked(@path, @locked, book.encode()) catch e {
-    if @is_new { _ = Disk.unlink(@locked.handle) }
+  @replace_durably(book.encode()) catch e {
+    if @is_new and leads_to(@path, @locked) { io.remove(@path, durable: false) }
     fail e
   }
 
   @is_new = false
+}
 
-  // The save can't be taken back now, so it mustn't fail. Without this sync it would still survive
-  // a kill, and a power cut would leave an earlier save.
-  io.sync_parent(@path) catch _ {}
+fn BookFile.replace_durably(edit self, contents: [u8]) {
+  saved = replace_locked(@path, @locked, contents)
+  previous = replace(edit @locked, saved)
+  io.sync_parent(@path) catch e {
+    // The new book has its name, but a power cut could still lose it. So put the old one back.
+    @locked = replace_locked(@path, @locked, previous.read_all())
+    fail e
+  }
 }
 
 // Takes the steps of `io.save`, which would leave the new file unlocked for a moment.

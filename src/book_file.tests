@@ -57,11 +57,24 @@ test "a save that fails leaves the file as it was, even if it was missing or emp
 }
 
 test "a save succeeds exactly when the file has changed, wherever the disk fails" {
-  save_once("mine", book_with(21))
-  var file = BookFile.open("mine"), expected = book_with(19)
+  if each(false, true) { save_once("mine", book_with(21)) }
+  before = folder_contents()
+  var file = BookFile.open("mine")
   Fs.failing_changes = [each(0..8)]
-  file.save(book_with(19)) catch _ { expected = book_with(21) }
-  expect Fs.files["mine"] == expected.encode()
+  file.save(book_with(19)) catch _ {
+    expect folder_contents() == before
+    return
+  }
+
+  expect folder_contents() == [("mine", book_with(19).encode())]
+}
+
+test "a disk that stops syncing just after the rename fails the save, and leaves a whole book" {
+  save_once("mine", book_with(21))
+  var file = BookFile.open("mine")
+  Fs.syncs_before_failure = 1
+  expect file.save(book_with(19)) fails io.Error { .. }
+  expect folder_contents() == [("mine", book_with(19).encode())]
 }
 
 test "a power cut leaves the old book or the new one, and the new one once it's saved" {

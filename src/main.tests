@@ -1,5 +1,5 @@
 // These tests run the real main on a simulated machine.
-import server/scenarios { read_file_bytes, run_command }
+import server/scenarios { HostProcess, read_file_bytes, run_command, start_command, write_file }
 
 fn with_tool(scene: fn()) { scenarios.run(main, autostart: false, scene) }
 
@@ -285,5 +285,88 @@ test "--help covers the book" with scenarios {
   with_tool(() => {
     help = run_command("--help").stdout
     expect help.contains("--book FILE") and help.contains("--afresh")
+  })
+}
+
+test "something else, or a book that's cut short or damaged, is left alone" with scenarios {
+  with_tool(() => {
+    _ = practice("--week 42", [monday_way, "see"])
+    saved = read_file_bytes("mine") else panic("nothing was saved")
+    var damaged = copy saved
+    damaged[saved.size - 1] ^= 1
+    diary = concat(["Dear diary,\nI practiced all day.\n"])
+    for contents in [diary, copy saved[..1], copy saved[..saved.size - 1], damaged] {
+      write_file("mine", contents)
+      expect_refusal("--book mine", 1, "not a practice book")
+      expect_refusal("--week 42 --afresh --book mine", 1, "not a practice book")
+    }
+  })
+}
+
+test "a book that can't be read or written can't be used" with scenarios {
+  with_tool(() => {
+    for path in [".", "nowhere/mine", "/dev/null"] {
+      expect_refusal("--book {path}", 1, "can't use")
+    }
+
+    _ = practice("--week 42", [monday_way])
+    scenarios.set_disk_fault(each(scenarios.DiskFault.full, :error))
+    expect_refusal("--book mine", 1, "can't use")
+    expect_refusal("--book mine --afresh", 1, "can't use")
+  })
+}
+
+fn wait_for_screens(player: HostProcess, count: Int) {
+  scenarios.wait_for(10s, () => player.stdout().count("\nMother  ") == count)
+}
+
+test "a reply that can't be saved isn't printed" with scenarios {
+  with_tool(() => {
+    player = start_command("--week 42 --book mine")
+    wait_for_screens(player, 1)
+    (opening, before) = (player.stdout(), read_file_bytes("mine"))
+    scenarios.set_disk_fault(:full)
+    player.type_text("s\n")
+    expect player.wait_for_exit(10s) == 1 and player.stderr().contains("can't use")
+    expect player.stdout() == opening and read_file_bytes("mine") == before
+  })
+}
+
+test "a running game keeps others out, and a killed one loses nothing" with scenarios {
+  with_tool(() => {
+    player = start_command("--week 42 --book mine")
+    for shown, line in ["s", "stool", "s", "stool", "s"] {
+      wait_for_screens(player, shown + 1)
+      expect_refusal("--book mine", 1, "in use")
+      expect_refusal("--book ./mine --week 7 --afresh", 1, "in use")
+      player.type_text("{line}\n")
+    }
+
+    wait_for_screens(player, 6)
+    player.signal(:kill)
+    _ = player.wait_for_exit(10s)
+    next = practice("", [monday_way])
+    expect next.contains("with her door open") and next.contains("But after 3 wrong notes")
+  })
+}
+
+test "two games that start together lose neither's best" with scenarios {
+  has_book = each(false, true)
+  with_tool(() => {
+    if has_book { _ = practice("--week 42", [monday_way]) }
+    scenarios.check_concurrent(
+      "--week 42 --day tuesday --afresh --book mine",
+      "--week 42 --day friday --afresh --book mine",
+      busy: ["in use"],
+      first_input: tuesday_way,
+      second_input: friday_way,
+    )
+  })
+}
+
+test "a kill, a power cut or a failing disk leaves the old book or the new one" with scenarios {
+  with_tool(() => {
+    _ = practice("--week 42", [monday_way])
+    scenarios.check_all_or_nothing("--week 7 --afresh --book mine")
   })
 }
