@@ -21,12 +21,18 @@ pub type Attempt {
   // The next call is never more than one interval away.
   claim @state.steps_to_call <= @house.call_interval
   claim every state in @past { state.steps_to_call <= @house.call_interval }
+  // The moves alone say where the pupil is, and what can be undone.
+  claim route.traced(@house, @moves) is some(trace)
+    and trace.state == @state
+    and trace.past == @past
+    and trace.wrong_notes <= @wrong_notes
 
 pub fn Attempt.new(take house: House) -> Attempt {
   claim result.wrong_notes == 0 and result.state.place == music.top
   claim result.house == old house
     and result.state == walk.start(old house)
     and result.past.is_empty()
+    and result.moves.is_empty()
 
   Attempt { state: walk.start(house), house }
 }
@@ -35,9 +41,22 @@ pub fn Attempt.new(take house: House) -> Attempt {
 // `wrong_notes` includes any from before the last `stool`. Returns none if no attempt that's still
 // going on could have got there.
 pub fn Attempt.retrace(take house: House, moves: [Move], wrong_notes: Int) -> Attempt? {
+  claim (result is not none)
+    == (wrong_notes < patience
+      and route.traced(old house, moves) is some(trace)
+      and trace.wrong_notes <= wrong_notes)
+  claim if result is some(attempt) {
+    attempt.house == old house and attempt.moves == moves and attempt.wrong_notes == wrong_notes
+  }
+
   if not 0 <= wrong_notes < patience { return none }
   var attempt = Attempt(house)
-  for move in moves {
+  for done, move in moves {
+    invariant attempt.house == old house and attempt.moves == moves[..done]
+    invariant route.traced(attempt.house, attempt.moves)?.wrong_notes == attempt.wrong_notes
+    invariant attempt.wrong_notes <= wrong_notes
+
+    proof route.traces_part(attempt.house, moves, done + 1)
     _ = try attempt.step(move)
     if attempt.wrong_notes > wrong_notes { return none }
   }
@@ -62,6 +81,7 @@ pub fn Attempt.step(edit self, move: Move) -> Outcome? {
 
   claim @wrong_notes == old @wrong_notes + (if result is some(:wrong) { 1 } else { 0 })
   claim @house == old @house
+  claim @moves == if result is none { old @moves } else { old @moves + [move] }
 
   // Every step can be taken back, until there's a wrong note.
   claim if result is some(outcome) {
@@ -86,6 +106,7 @@ pub fn Attempt.undo(edit self) -> Bool {
   claim @wrong_notes == old @wrong_notes and @house == old @house
   claim result == not (old @past).is_empty()
   claim if result { @past + [@state] == old @past } else { identical(self, old self) }
+  claim if result { @moves == (old @moves)[..old @moves.size - 1] }
 
   @state = @past.pop() else return false
   _ = @moves.pop()
@@ -95,7 +116,7 @@ pub fn Attempt.undo(edit self) -> Bool {
 // Puts everything back as it was at the start, except Mother.
 pub fn Attempt.return_to_stool(edit self) {
   claim @state == walk.start(old @house) and @house == old @house
-  claim @wrong_notes == old @wrong_notes and @past.is_empty()
+  claim @wrong_notes == old @wrong_notes and @past.is_empty() and @moves.is_empty()
 
   @past.clear()
   @moves.clear()

@@ -41,6 +41,8 @@ pub fn Bookmark.agrees_with(self, week: Week?, day: Day?) -> Bool {
 pub const title = "The Floorboards Know the Tune: practice book\n"
 
 pub fn Book.encode(self) -> List<u8> {
+  claim Book.decode(result) == self
+
   body = bytes.encode(self)
   concat([title, crc.crc32(0, body).be_bytes(), body])
 }

@@ -30,7 +30,7 @@ pub type Game {
 
 pub fn Game.new(week: Week, day: Day, take bests: Bests? = none) -> Game {
   claim result.week == week and result.day == day and result.marks.is_empty() and not result.is_over
-  claim is_morning(result)
+  claim is_morning(result) and is_in_play(result) and identical(result.bests, old bests)
 
   Game { week, day, attempt: Attempt(builder.build(week, day)), bests }
 }
@@ -81,6 +81,9 @@ fn Game.view(self) -> List<Text> {
 pub fn Game.respond(edit self, command: Command) -> List<Text> {
   // While the game goes on, every reply ends by showing how things now stand.
   claim @is_over or ends_with(result, @view())
+
+  // So it can be stopped and resumed after any reply.
+  claim if is_in_play(old self) and not @is_over { is_in_play(self) }
 
   // Nothing moves until the pupil does.
   claim if command is :look | :book | :help | :unknown { identical(self, old self) }

@@ -47,3 +47,34 @@ pub spec fn goes_back(house: House, from: State, moves: [Move]) -> Bool {
 pub spec fn try_step(house: House, from: State, move: Move) -> walk.Step? {
   if house.piece.has_place(from.place) { walk.step(house, from, move) } else { none }
 }
+
+pub spec data Trace {
+  state: State,
+  past: List<State>,  // The state before each step since the last wrong note.
+  wrong_notes: Int,
+}
+
+// Where these steps lead from the stool, wrong ones too. It's none if one of them can't be taken.
+pub spec fn traced(house: House, moves: [Move]) -> Trace? {
+  claim if result is some(trace) { trace.wrong_notes >= 0 }
+
+  last = moves.last() else return Trace { state: walk.start(house), past: [], wrong_notes: 0 }
+  before = try traced(house, moves[..moves.size - 1])
+  taken = try try_step(house, before.state, last)
+  if taken.outcome is :wrong {
+    return Trace { state: taken.state, past: [], wrong_notes: before.wrong_notes + 1 }
+  }
+
+  Trace { ..before, state: taken.state, past: before.past + [before.state] }
+}
+
+// Steps that can all be taken can be taken part of the way, with no more wrong notes.
+pub proof fn traces_part(house: House, moves: [Move], count: Int) {
+  require 0 <= count <= moves.size
+  decreases moves.size
+  claim if traced(house, moves) is some(whole) {
+    traced(house, moves[..count]) is some(begun) and begun.wrong_notes <= whole.wrong_notes
+  }
+
+  if count < moves.size { traces_part(house, moves[..moves.size - 1], count) }
+}
