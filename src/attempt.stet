@@ -83,11 +83,17 @@ pub fn Attempt.step(edit self, move: Move) -> Outcome? {
   claim @house == old @house
   claim @moves == if result is none { old @moves } else { old @moves + [move] }
 
+  // If Mother has heard nothing, the moves that end outside are a quiet way out from the stool.
+  claim if result is some(:outside) and @wrong_notes == 0 {
+    route.escapes(@house, walk.start(@house), @moves)
+  }
+
   // Every step can be taken back, until there's a wrong note.
   claim if result is some(outcome) {
     if outcome is :wrong { @past.is_empty() } else { @past == old @past + [old @state] }
   }
 
+  proof route.leads_on(@house, @moves, [move])
   taken = try walk.step(@house, @state, move)
   if taken.outcome is :wrong {
     @wrong_notes += 1
@@ -169,7 +175,7 @@ pub spec fn can_escape(house: House, from: State) -> Bool {
   any moves: List<Move> { route.escapes(house, from, moves) }
 }
 
-spec fn is_shortest_way(house: House, from: State, moves: [Move]) -> Bool {
+pub spec fn is_shortest_way(house: House, from: State, moves: [Move]) -> Bool {
   route.escapes(house, from, moves) and every other: List<Move> {
     if route.escapes(house, from, other) { moves.size <= other.size }
   }

@@ -27,6 +27,7 @@ pub type Game {
   bests: Bests? = none,  // Without a practice book this is none, and nothing is scored.
   pub readonly is_over: Bool = false,
 }
+  claim @attempt.wrong_notes <= @wrong_notes_today
 
 pub fn Game.new(week: Week, day: Day, take bests: Bests? = none) -> Game {
   claim result.week == week and result.day == day and result.marks.is_empty() and not result.is_over
@@ -95,6 +96,9 @@ pub fn Game.respond(edit self, command: Command) -> List<Text> {
   claim if command is :walk(moves) { has_walked(old self, self, moves) }
   claim if command is :quit { identical(self, Game { ..old self, is_over: true }) }
 
+  // A best is never lost, or replaced by a worse one.
+  claim keeps_bests(old @bests, @bests)
+
   // The number at the way out is the one that goes on Saturday's report.
   claim every mark in @marks[(old @marks).size..] {
     result.has(diary.escape(mark.day, mark.wrong_notes))
@@ -139,6 +143,11 @@ pub fn Game.respond(edit self, command: Command) -> List<Text> {
       [story.giving_up]
     }
   }
+}
+
+spec fn keeps_bests(before: Bests?, after: Bests?) -> Bool {
+  earlier = before else return after is none
+  after is some(later) and score.keeps(earlier, later)
 }
 
 spec fn is_just_above(line: Str, last: [Text], lines: [Text]) -> Bool {
@@ -203,6 +212,8 @@ spec fn is_same_day(before: Game, after: Game) -> Bool {
     and after.day == before.day
     and after.attempt.house == before.attempt.house
     and after.marks == before.marks
+    and after.hints_today == before.hints_today
+    and identical(after.bests, before.bests)
     and after.is_over == before.is_over
 }
 
@@ -216,7 +227,7 @@ spec fn is_day_done(before: Game, after: Game) -> Bool {
 
 // Takes the steps in turn, and drops the rest at the first surprise.
 fn Game.walk(edit self, moves: [Move]) -> List<Text> {
-  claim has_walked(old self, self, moves)
+  claim has_walked(old self, self, moves) and keeps_bests(old @bests, @bests)
   claim @is_over or ends_with(result, @view())
   claim if @marks != old @marks { result.has(diary.escape(old @day, old @wrong_notes_today)) }
   claim if @wrong_notes_today > old @wrong_notes_today {
@@ -239,7 +250,11 @@ fn Game.walk(edit self, moves: [Move]) -> List<Text> {
 
     before = @attempt.state
     outcome = @attempt.step(move) else return lines + [story.bump] + @view()
-    if outcome is :wrong { return lines + @after_wrong_note(before) }
+    if outcome is :wrong {
+      @wrong_notes_today += 1
+      return lines + @after_wrong_note(before)
+    }
+
     if outcome is :outside { return lines + @after_escape() }
 
     if @enter_room() is some(description) { lines.push(description) }
@@ -277,7 +292,6 @@ fn Game.after_wrong_note(edit self, before: State) -> List<Text> {
   tile = @attempt.house.tile(@attempt.state.spot)
   reason = story.mistake(tile, @attempt.house.piece, before.place)
   var lines = [reason] + story.shout(@attempt.wrong_notes)
-  @wrong_notes_today += 1
   if @attempt.is_caught() {
     @attempt = Attempt(@attempt.house)
   } else if not @attempt.has_quiet_way() {
@@ -287,7 +301,18 @@ fn Game.after_wrong_note(edit self, before: State) -> List<Text> {
   lines + @view()
 }
 
+// The last step led outside. If the day has had no wrong note, the moves were a quiet way out.
+spec fn has_got_out(game: Game) -> Bool {
+  game.wrong_notes_today != 0
+    or route.escapes(game.attempt.house, walk.start(game.attempt.house), game.attempt.moves)
+}
+
 fn Game.after_escape(edit self) -> List<Text> {
+  proved require has_got_out(self)
+  claim is_day_done(old self, self) and keeps_bests(old @bests, @bests)
+  claim result.has(diary.escape(old @day, old @wrong_notes_today))
+  claim @is_over or ends_with(result, @view())
+
   lines = [diary.escape(@day, @wrong_notes_today)] + @record_score() + [""]
   @marks.push(Mark { day: @day, wrong_notes: @wrong_notes_today })
   tomorrow = Day.all.get(Int(@day) + 1) else {
@@ -305,6 +330,9 @@ fn Game.after_escape(edit self) -> List<Text> {
 
 // Returns the line that gives today's score, if there's a practice book to put it in.
 fn Game.record_score(edit self) -> List<Text> {
+  proved require has_got_out(self)
+  claim keeps_bests(old @bests, @bests) and identical(self, Game { ..old self, bests: @bests })
+
   edit bests = @bests else return []
   today = score_of(@attempt, @wrong_notes_today, @hints_today)
   bests.record(@week, @day, today)
@@ -312,6 +340,19 @@ fn Game.record_score(edit self) -> List<Text> {
 }
 
 fn score_of(finished: Attempt, wrong_notes: Int, hints: Int) -> Score {
+  spec house = finished.house
+  spec stool = walk.start(house)
+  proved require if wrong_notes == 0 { route.escapes(house, stool, finished.moves) }
+  claim result.steps == finished.moves.size
+  claim result.wrong_notes == wrong_notes and result.hints == hints
+  claim any way: List<Move> {
+    attempt.is_shortest_way(house, stool, way) and way.size == result.shortest
+  }
+
+  // A gold star is for a shortest quiet way out, on a day with no hint and no wrong note.
+  claim result.has_gold_star()
+    == (hints == 0 and wrong_notes == 0 and attempt.is_shortest_way(house, stool, finished.moves))
+
   shortest = solver.way_out(finished.house, walk.start(finished.house))
     else panic("every house has a quiet way out")
   Score { steps: finished.moves.size, shortest: shortest.size, wrong_notes, hints }

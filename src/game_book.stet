@@ -38,8 +38,9 @@ pub proof fn stopping_makes_no_difference(game: Game, has_quit: Bool, found: Boo
   }
 }
 
-// Returns none if the bookmark's moves can't have been made.
+// Returns none if the bookmark's moves and wrong notes don't add up.
 pub fn Game.resume(bookmark: Bookmark, take bests: Bests) -> Game? {
+  if bookmark.wrong_notes > bookmark.wrong_notes_today { return none }
   house = builder.build(bookmark.week, bookmark.day)
   Game {
     week: bookmark.week,

@@ -78,3 +78,18 @@ pub proof fn traces_part(house: House, moves: [Move], count: Int) {
 
   if count < moves.size { traces_part(house, moves[..moves.size - 1], count) }
 }
+
+// After steps with no wrong note, any way out from there is a way out from the stool.
+pub proof fn leads_on(house: House, moves: [Move], rest: [Move]) {
+  decreases moves.size
+  claim if traced(house, moves) is some(trace)
+      and trace.wrong_notes == 0
+      and escapes(house, trace.state, rest) {
+    escapes(house, walk.start(house), moves + rest)
+  }
+
+  if moves.last() is some(last) {
+    leads_on(house, moves[..moves.size - 1], [last] + rest)
+    prove moves[..moves.size - 1] + ([last] + rest) == moves + rest
+  }
+}

@@ -34,8 +34,34 @@ pub Bests is Bytes
 pub fn Bests.new() -> Bests { Bests { scores: Map() } }
 
 pub fn Bests.record(edit self, week: Week, day: Day, score: Score) {
+  claim keeps(old self, self)
+  claim @scores.get((week, day))
+    == if (old @scores).get((week, day)) is some(best) and is_as_good(best, score) {
+      best
+    } else {
+      score
+    }
+
+  claim every house: (Week, Day) {
+    if house != (week, day) { @scores.get(house) == (old @scores).get(house) }
+  }
+
   if @scores.get((week, day)) is some(best) and not score.beats(best) { return }
   @scores[(week, day)] = score
+}
+
+// No best has been lost, or replaced by a worse one.
+pub spec fn keeps(before: Bests, after: Bests) -> Bool {
+  every house, best in before.scores {
+    after.scores.get(house) is some(now) and is_as_good(now, best)
+  }
+}
+
+// Fewest wrong notes, then fewest hints, then fewest steps.
+pub spec fn is_as_good(one: Score, other: Score) -> Bool {
+  if one.wrong_notes != other.wrong_notes { return one.wrong_notes < other.wrong_notes }
+  if one.hints != other.hints { return one.hints < other.hints }
+  one.steps <= other.steps
 }
 
 pub fn Bests.listing(self) -> List<Text> {
