@@ -24,6 +24,11 @@ data Unfinished { week: Week, day: Day }
 
 // Nothing is seen until it has been saved.
 fn show(lines: [Text], game: Game, edit file: BookFile?) {
+  claim (file is none) == (old file is none)
+  claim before Console.print(_) {
+    old file is none or any BookFile.save(_, saved) returned _ { saved == game.book() }
+  }
+
   if edit file is some(kept) {
     kept.save(game.book() else panic("a game with a file has a practice book"))
   }
@@ -63,6 +68,8 @@ fn carry_on(options: Options, bookmark: Bookmark, take bests: Bests, take file: 
 }
 
 fn start(options: Options) {
+  claim never uses Console except [show]
+
   named = options.book else return begin_week(options, none, none)
   file = BookFile.open(named.path())
   saved = file.read()
