@@ -1,5 +1,6 @@
 import ./command
 import ./game { Game }
+import ./score { Score }
 
 // A book with a best, a mark for Saturday, a wrong note and something to undo.
 fn used_book() -> Book {
@@ -31,4 +32,16 @@ test "a book with any one byte changed is refused" {
       expect Book.decode(damaged) is none
     }
   }
+}
+
+test "a book holds a best for each of the 4,995 houses" {
+  var book = Book()
+  for week in reverse 1..builder.last_week + 1 {
+    for day in Day.all {
+      book.bests.record(week, day, Score { steps: week, shortest: 19, wrong_notes: 0, hints: 0 })
+    }
+  }
+
+  listing = Book.decode(book.encode())?.bests.listing() else panic("the book was refused")
+  expect listing.size == 4995 and listing[4994].starts_with("Week 999 Friday: 999 steps")
 }

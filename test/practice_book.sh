@@ -1,0 +1,62 @@
+#!/bin/sh
+# Tries the practice book on a real disk: a million steps to undo, rival games, a kill and a limit
+# on the size of files.
+set -eu
+
+# Runs the game, which has to exit with 1, say $1 and print nothing.
+expect_failure() {
+  words=$1
+  shift
+  status=0
+  said=$("$PROGRAM" "$@" 2>&1 < /dev/null) || status=$?
+  [ "$status" = 1 ] || { echo "exited with $status: $*"; exit 1; }
+  case $said in
+    *FLOORBOARDS*) echo "printed an opening: $*"; exit 1 ;;
+    *"$words"*) ;;
+    *) echo "said $said"; exit 1 ;;
+  esac
+}
+
+{
+  printf eeneswsww
+  yes ns | head -n 500000 | tr -d '\n'
+  echo
+} | "$PROGRAM" --week 42 --book long > out
+started=$(date +%s)
+printf 'hint\nUndo 1000001 steps.\nhint\n' | "$PROGRAM" --book long > out
+[ $(($(date +%s) - started)) -le 5 ] || { echo 'a long walk was slow to take up'; exit 1; }
+grep -q 'Undo 1000001 steps' out
+grep -q 'I always went' out
+
+# This game saves as fast as it can, and no rival gets in between one file and the next.
+ln -s mine link
+{ echo s; yes look; } | timeout 50 "$PROGRAM" --week 42 --book mine > out &
+watcher=$!
+until grep -q 'on the stairs' out; do kill -0 "$watcher"; sleep 0.1; done
+for _ in $(seq 1 200); do
+  expect_failure 'in use' --book mine
+  expect_failure 'in use' --book link --afresh
+done
+kill "$watcher"
+wait "$watcher" || true
+
+mkfifo keys screen
+"$PROGRAM" --book link < keys > screen &
+game=$!
+exec 3> keys 4< screen
+printf 'stool\ns\n' >&3
+grep -q 'just outside the door' <&4
+kill -9 "$game"
+wait "$game" || true
+"$PROGRAM" --book mine < /dev/null | grep 'just outside the door' > /dev/null
+[ -L link ]
+
+cp mine before
+(
+  ulimit -f 0
+  expect_failure "can't use" --book mine --afresh
+  expect_failure "can't use" --book missing
+)
+cmp mine before
+[ ! -e missing ]
+expect_failure "can't use" --book keys
