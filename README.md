@@ -5,6 +5,7 @@ Sneak out of piano practice by walking your piece on the floorboards, so that yo
     stet build                             # writes tmp/main
     tmp/main                               # a random week
     tmp/main --week 42 --day wednesday     # weeks 1 to 999 always get the same houses
+    tmp/main --book mine                   # keeps your place and your bests in the file mine
 
 It reads and prints whole lines, and needs 80 columns and UTF-8.
 
@@ -30,7 +31,31 @@ Step with `n`, `e`, `s` and `w`, as many to a line as you like. Here `ee` plays 
 - Any other note sends the tune back to the top and brings Mother nearer. The third brings her in, and she remembers it for the rest of the day. You stay where you stand after the first two, and are told if that leaves no quiet way on.
 - Later days bring silent rugs (`~`), a cat (`&`) who buys five steps of anything once he's shoved onto the keys, loose boards that sound twice (small letters), and wardrobes that lead to each other (digits).
 
-The other commands are `undo`, `stool`, `hint`, `look`, `help` and `quit`. `undo 3` takes back three steps, as do `undo 3 steps` and `uuu`. It may end in a full stop, as Maud's hint does.
+The other commands are `undo`, `stool`, `hint`, `book`, `look`, `help` and `quit`. `undo 3` takes back three steps, as do `undo 3 steps` and `uuu`. It may end in a full stop, as Maud's hint does.
+
+## The practice book
+Without `--book FILE`, nothing is saved or scored. With it, the game is saved before the opening and each reply are printed, so you can stop however you like. A missing or empty FILE is a new book.
+
+- If the book has an unfinished week, you carry on just where you were, and Mother remembers everything. `--week` may then name only that week, and `--day` only the day that you began on or are on now.
+- `--afresh` drops the unfinished week, and keeps your bests. After Saturday's report, the next start begins a week as usual.
+
+Each way out gets a score:
+
+    Today: 21 steps (Maud 19), 0 wrong notes, 1 hint
+
+Steps run from the stool through the way out. Wrong ones count, but bumps, undone steps and those before your last `stool` or catch don't. Maud's number is the length of the shortest quiet way out. Wrong notes and hints are the whole day's. Match Maud with neither, and you get a gold star.
+
+The book keeps your best go at each house: fewest wrong notes, then fewest hints, then fewest steps. The command `book` lists them.
+
+| Exit code | On standard error | Why |
+|-|-|-|
+| 2 | `unfinished` | `--week` or `--day` doesn't fit the unfinished week |
+| 2 | `--afresh needs --book` | There's no book to begin afresh in |
+| 1 | `not a practice book` | FILE is something else, or is cut short or damaged |
+| 1 | `can't use` | FILE can't be read or written, or its folder can't be written |
+| 1 | `in use` | Another running game has it open. A killed game doesn't count |
+
+Each of these leaves FILE as it was. NOTES.md has the one exception, for a disk that fails twice running.
 
 ## What's proved, and what isn't
 The proofs cover calls that return. None says that the game can't panic or hang.
@@ -43,13 +68,19 @@ One step, in any house:
 - Each step counts down to the next call, which hides that one step and starts the count again. Only a shove starts the cat's music, which runs down a step at a time.
 
 The game, once a line has been read as a command:
-- `look`, `hint`, `help` and a line that isn't understood change nothing. A line of steps stops at a wall, a wrong note or the way out, and the bump itself changes nothing.
+- `look`, `book`, `help` and a line that isn't understood change nothing, and `hint` only adds one to the day's hints. A line of steps stops at a wall, a wrong note or the way out, and the bump itself changes nothing.
 - Each wrong note brings Mother one stage nearer, and counts toward the day's mark. The third starts the same house again. The way out records the mark, and starts the next day's house or ends the week.
 - Once Mother has heard a wrong note, the Mother line doesn't have her "suspecting nothing" again that day. The line at the way out is made from the mark that goes on the report. Putting that mark into words is only tested.
 - After a wrong note, the line above the map is "There's no quiet way on from here…" exactly when Mother hasn't come in and there's no quiet way out. That no other reply says so is only tested.
 - `undo` takes back just the steps asked for, as far as the last wrong note or `stool`. `stool` puts back the start of the house. Neither moves Mother or changes a mark.
 - Until the game is over, every reply ends with the screen and the Mother line for how things then stand. A warning follows exactly when no step is safe. What else those lines say is only tested.
 - Every beat of the forecast behind **Coming** is right. Stepping on an ordinary board with its first note is never wrong, and nor is a step that it says is hidden. After such a step the other beats each move up by one, unless you shoved the cat, went outside or typed `r`.
+
+The practice book:
+- After any reply in an unfinished week, `quit` included, the game that's taken up from the book equals the one that was put in it. A book's bytes read back as that book. Getting those bytes into the file and out again, and choosing whether to carry on, are only tested.
+- No reply loses a best or replaces it with a worse one. Recording a go keeps the better of it and the old best, and leaves the other houses alone. That each go is recorded under its own house, and that a new week or `--afresh` starts with the old bests, are only tested.
+- A score earns a gold star exactly when the steps that it counts are a shortest quiet way out, and the day has had no hint and no wrong note. Maud's number is the length of such a way. Putting a score into words is only tested.
+- When an opening or a reply is given the book's file, none of it is printed until that game's book has been saved, and the game has no other way to print one.
 
 The search and the houses:
 - The search misses no quiet way out, and finds none longer than it need be. So a hint gives steps exactly when there's still a quiet way out.
@@ -69,8 +100,10 @@ These are proved of every house and hint that you're given, but only because the
 - The map, that a player who reads only the screen can tell what a step will do, that the reason for a shout names the note that was missed, and that nothing said puts Mother in the wrong place: examples, generated games and a few whole weeks.
 - That each plan is read as it's drawn, that each piece is longer, and that each day adds an oddity: all five days. That a quiet way out can't avoid the new oddity: two weeks.
 - That the Mother line, the way out and the report agree with the shouts that a player has counted: generated weeks, with up to seven wrong notes a day.
+- That the file is left whole by a kill, a power cut or a failing disk, and as it was by a refusal or a failure, and that two games can't share it: simulated at each file operation, and examples on a real disk. That damage is noticed: every cut and every change of one byte in one book.
+- That a book with a million steps to undo opens quickly: test/practice_book.sh. slow/full_book.sh, which the gate doesn't run, does the same for a book of all 4,995 houses.
 - That the cat's music lasts five steps: examples.
 - Reading commands and options, printing the replies, the words of the Mother line, the shouts, hints and report, and the story: examples.
 
 ## The code
-In src/, music, house, walk and attempt are the rules. solver finds ways out, and builder tunes the floor plans in days. screen, story, diary and remarks make the text, game ties them together, and only main does any input or output. route and solver_proof are only for the proofs.
+In src/, music, house, walk and attempt are the rules. solver finds ways out, and builder tunes the floor plans in days. screen, story, diary and remarks make the text, and game ties them together. score rates a go, book is what's saved, and game_book turns a game into that and back. Only main and book_file do any input or output. saved/ records the book's layout, so that later builds can still read it. route and solver_proof are only for the proofs.
