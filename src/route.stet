@@ -88,8 +88,5 @@ pub proof fn leads_on(house: House, moves: [Move], rest: [Move]) {
     escapes(house, walk.start(house), moves + rest)
   }
 
-  if moves.last() is some(last) {
-    leads_on(house, moves[..moves.size - 1], [last] + rest)
-    prove moves[..moves.size - 1] + ([last] + rest) == moves + rest
-  }
+  if moves.last() is some(last) { leads_on(house, moves[..moves.size - 1], [last] + rest) }
 }

@@ -232,6 +232,8 @@ pub fn forecast(house: House, from: State, count: Size) -> List<Beat> {
   var beats = List<Beat>(), state = from
   for done in 0..count {
     invariant beats.size == done and house.piece.has_place(state.place)
+
+    // The beats so far are right, and `state` is where they lead.
     invariant every index in 0..done { is_beat(house, from, index, beats[index]) }
     invariant state.place == place_after(house, from, done)
     invariant state.steps_to_call == wait_after(house, from, done)
