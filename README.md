@@ -79,8 +79,8 @@ The game, once a line has been read as a command:
 The practice book:
 - After any reply in an unfinished week, `quit` included, the game that's taken up from the book equals the one that was put in it. A book's bytes read back as that book. Getting those bytes into the file and out again, and choosing whether to carry on, are only tested.
 - No reply loses a best or replaces it with a worse one. Recording a go keeps the better of it and the old best, and leaves the other houses alone. That each go is recorded under its own house, and that a new week or `--afresh` starts with the old bests, are only tested.
-- A score earns a gold star exactly when the steps that it counts are a shortest quiet way out, and the day has had no hint and no wrong note. Maud's number is the length of such a way. Putting a score into words is only tested.
-- When an opening or a reply is given the book's file, none of it is printed until that game's book has been saved, and the game has no other way to print one.
+- A score earns a gold star exactly when the steps that it counts are a shortest quiet way out, and the day has had no hint and no wrong note. Maud's number is the length of such a way. Handing it the day's counts, and putting it into words, are only tested.
+- Every opening and reply is printed by one function, which first saves the game if it has a book's file. That `--book` gives it that file is only tested.
 
 The search and the houses:
 - The search misses no quiet way out, and finds none longer than it need be. So a hint gives steps exactly when there's still a quiet way out.
