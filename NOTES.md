@@ -1,9 +1,7 @@
 # Notes
 
 ## Open questions about the spec
-- In an unfinished week, may `--day` name a day between the one that I began on and the one that I'm on? Here it may not: "the day that I have reached" is taken to be today.
-- Should `--afresh` remember the hints and wrong notes of the week that it drops? Here it doesn't, so a way out that was learned from Maud can earn a gold star on a later go.
-- What should happen if the disk fails at the very end of a save, and again while the old book is being put back? Rule 14 can't then be kept whole. Here the game stops with `can't use` and prints nothing more, but the file has that last save. Carrying on might lose a best that had been shown.
+- Which steps does a score count after `back`? Here it's those that led to the chalk mark, and those taken since the last `back`. So a turning that came to nothing costs no steps, as with `undo` or `stool`, and a gold star can still be earned. A wrong note on that turning still counts as a wrong note.
 
 ## Rules that must always hold
 1. Every house has a way out that arouses no suspicion.
@@ -19,7 +17,9 @@
 11. With a practice book, stopping makes no difference: wherever I stop and carry on, every later reply is what it would have been. So I can't make Mother forget by quitting.
 12. A best is never lost or replaced by a worse one.
 13. A gold star is only given for a shortest quiet way out with no hint.
-14. With a practice book, no opening or reply is printed until it has been saved. A refusal or a failure leaves the file as it was.
+14. With a practice book, no opening or reply is printed until it has been saved. A refusal or a failure leaves the file as it was, with one exception. If the disk fails at the very end of a save, and again while the old book is being put back, the game stops with `can't use` and prints nothing more, but the file has that last save.
+15. `back` always puts me exactly where I chalked, with the same coming notes, call and cat.
+16. Making a chalk mark moves nothing.
 
 ## Other rules
 - The piece needn't be finished before you leave, even if you never get past its first bar. It goes round again after its last note, and the way out is open at any time.
@@ -36,13 +36,19 @@
 - The step that shoves the cat is safe too. The cat then goes for good, and leaves the rug that it sat on.
 - A line with a typing mistake takes no steps at all, unless it still spells steps: `wes` and `new` are steps. Steps left on a line after a wall, a wrong note or the way out are dropped.
 - `undo N` does just what N letters `u` do, with the same reply. N is written in the digits 0 to 9 alone, as a hint writes it, and is 1 or more, however large. `step` or `steps` may follow, whatever N is, and the line may end in one full stop. Capitals and extra spaces don't matter.
-- `undo` and `stool` put back the calls and the cat, but never Mother. `undo` stops at a wrong note or a `stool`.
+- `undo`, `stool` and `back` put back the calls and the cat, but never Mother. They bring no remarks, the household's remarks carry on in their turn, and no room is described twice in a day.
+- `undo` stops at a wrong note or a `stool`. After `back`, it takes back the steps that it could have when the chalk mark was made, whatever has happened since.
+- Only the way out or being caught rubs out a chalk mark. A practice book keeps it with the unfinished week, so `--afresh` drops it with that week. A book from before there was chalk opens with no mark.
+- A chalk mark changes no hint or warning: Maud and "There's no quiet way on" never suggest `back`.
+- `chalk` and `back` have to be alone on their line. Capitals, and spaces around the word, don't matter.
 - Being caught starts the same house again, and it takes three more wrong notes to bring Mother in again. For the rest of that day, whenever she's upstairs, it's "with her door open". Next morning she suspects nothing.
-- The line at the way out and Saturday's report both count all of the day's wrong notes. Hints and undos don't count against you there.
+- The line at the way out and Saturday's report both count all of the day's wrong notes. Hints, undos and `back` don't count against you there.
 - No house can be left quietly without going back over a bar, or in fewer steps than its piece has notes.
 - Without `--book`, nothing is saved or scored. The end of the input ends the game, as `quit` does, and neither finishes the week.
 - A week is unfinished from its opening until Saturday's report, even if no step has been taken.
-- A score's steps run from the stool through the way out. Wrong ones count. Bumps, undone steps, and those before the last `stool` or catch don't. Its wrong notes and hints are all of that day's, whatever Maud answered.
+- In an unfinished week, `--day` may name the day that it began on or today, but not a day between.
+- `--afresh` forgets the hints and wrong notes of the week that it drops, so a way out that was learned from Maud can earn a gold star on a later go.
+- A score's steps run from the stool through the way out. Wrong ones count. Bumps, undone steps, and those before the last `stool` or catch don't. `back` puts the count back to what it was when the chalk mark was made. A score's wrong notes and hints are all of that day's, whatever Maud answered.
 - A book that's in use or damaged is reported as that, before `--week` and `--day` are compared with it.
 - A folder, a pipe or a device gets `can't use`. So does a book that's removed or replaced during a game, which then stops rather than write over what's there.
 - A save replaces the file, so its folder has to be writable too. A symbolic link is followed, and a second hard link keeps the old book.
