@@ -12,8 +12,9 @@ pub type Attempt {
   pub readonly house: House,
   pub readonly state: State,
   pub readonly wrong_notes: Int = 0,
-  pub readonly past: List<State> = [],  // What can be undone, oldest first.
-  pub readonly moves: List<Move> = [],  // The steps from the stool to here, wrong ones too.
+  pub readonly past: List<State> = [],          // What can be undone, oldest first.
+  pub readonly moves: List<Move> = [],          // The steps from the stool to here, wrong ones too.
+  pub readonly chalk_mark: List<Move>? = none,  // The steps from the stool to the mark.
 }
   claim @house.piece.has_place(@state.place)
   claim every state in @past { @house.piece.has_place(state.place) }
@@ -127,6 +128,19 @@ pub fn Attempt.return_to_stool(edit self) {
   @past.clear()
   @moves.clear()
   @state = walk.start(@house)
+}
+
+pub fn Attempt.chalk(edit self) { @chalk_mark = @moves }
+
+// Puts everything back as it was when the chalk mark was made, except Mother. Returns false if
+// there's no mark.
+pub fn Attempt.return_to_chalk_mark(edit self) -> Bool {
+  require not @is_caught()
+
+  moves = @chalk_mark else return false
+  there = Attempt.retrace(@house, moves, @wrong_notes) else panic("those moves were made before")
+  self = Attempt { ..there, chalk_mark: moves }
+  true
 }
 
 pub type Hint =

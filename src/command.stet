@@ -7,6 +7,8 @@ pub type Command =
   | walk(List<Move>)
   | undo(Size)
   | stool
+  | chalk
+  | back
   | hint
   | book
   | look
@@ -22,6 +24,8 @@ pub fn parse(line: Str) -> Command {
     _ if typed.starts_with("undo") => :undo(parse_undo(typed) else return :unknown)
     _ if typed.chars.all(letter => letter == 'u') => :undo(typed.size)
     "stool" => :stool
+    "chalk" => :chalk
+    "back" => :back
     "hint" => :hint
     "book" => :book
     "help" | "h" | "?" => :help

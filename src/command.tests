@@ -23,11 +23,20 @@ test parse {
   "l"     => :look
   "u"     => :undo(1)
   "stool" => :stool
+  "chalk" => :chalk
+  "back"  => :back
   "hint"  => :hint
   "book"  => :book
   "help"  => :help
   "h"     => :help
   "q"     => :quit
+}
+
+expect parse("  CHALK ") == :chalk and parse("Back") == :back
+
+test "chalk and back have to be alone on their line" {
+  word = each("chalk", "back")
+  expect parse(each("{word} 2", "{word} here", "{word}.", "e {word}", "{word} {word}")) == :unknown
 }
 
 test "any other letter spoils a line of steps, wherever it comes" {

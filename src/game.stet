@@ -130,6 +130,14 @@ pub fn Game.respond(edit self, command: Command) -> List<Text> {
       @attempt.return_to_stool()
       [story.back_at_stool] + @view()
     }
+    :chalk => {
+      @attempt.chalk()
+      [story.chalked] + @view()
+    }
+    :back => {
+      has_mark = @attempt.return_to_chalk_mark()
+      [if has_mark { story.back_at_chalk_mark } else { story.no_chalk_mark }] + @view()
+    }
     :hint => {
       @hints_today += 1
       [story.hint(@attempt.hint())] + @view()

@@ -87,7 +87,9 @@ test "being caught starts the same house afresh" {
 
 test "every reply that leaves the game going shows the coming notes and the next call" {
   var game = corridor("CGCD", "CD")
-  reply = game.type(each("", "help", "hint", "book", "u", "stool", "xyzzy", "n", "e", "ee"))
+  reply = game.type(
+    each("", "help", "hint", "book", "u", "stool", "chalk", "back", "xyzzy", "n", "e", "ee")
+  )
   expect reply.contains("\nComing  ") and reply.contains("\nCall    ")
 }
 
@@ -148,10 +150,46 @@ test "the slip that brings Mother in is never called hopeless" {
   expect not game.type("e").contains("no quiet way")
 }
 
+test "back leaves Mother where she is, and brings back what could be undone before the shout" {
+  var game = corridor("CDG", "CD")
+  for line in ["ee", "chalk", "e"] { _ = game.type(line) }
+  reply = game.type("back")
+  expect reply.contains("A C[D]G") and reply.contains("Mother  on the stairs")
+  expect game.type("undo 2").contains("[A]C D G") and game.wrong_notes_today == 1
+}
+
+test "a chalk mark that's made after a wrong note doesn't let it be undone, or heard twice" {
+  var game = corridor("GCD", "CD")
+  for line in ["e", "e", "chalk"] { _ = game.type(line) }
+  chalked = game
+  for line in ["stool", "back", "back"] { _ = game.type(line) }
+  expect game == chalked
+
+  reply = game.type("undo 2")
+  expect reply.starts_with(story.nothing_to_undo) and reply.contains("A[G]C D")
+}
+
+test "a chalk mark at the stool is a mark like any other" {
+  var game = corridor("CD", "CD")
+  stool = game.type("look")
+  for line in ["chalk", "ee"] { _ = game.type(line) }
+  expect game.type("back") == "{story.back_at_chalk_mark}\n{stool}"
+  expect game.type("undo").starts_with(story.nothing_to_undo)
+}
+
+test "no room is described again after going back" {
+  var game = Game(42, :monday)
+  _ = game.type("chalk")
+  expect game.type("eeneessee").contains("The hall.")
+  _ = game.type("back")
+  expect not game.type("eeneessee").contains("The hall.")
+}
+
 test "help prints the help" {
   var game = corridor("CD", "CD")
   expect game.type("help").starts_with(story.help) and story.help.contains("undo 3 ")
   expect story.help.contains("\nbook ") and story.help.contains("--book FILE")
+  expect story.help.contains("\nchalk ") and story.help.contains("\nback ")
 }
 
 test "the household remarks on a call and on a second try, once to a line" {
@@ -236,6 +274,21 @@ test "a wrong step counts, and so do the steps that led to it" {
 test "being caught starts the steps again, but not the wrong notes or the hints" {
   reply = scored(["hint", "s", "stool", "s", "stool", "s", mauds_way])
   expect reply.contains("supper.\nToday: 19 steps (Maud 19), 3 wrong notes, 1 hint\n")
+}
+
+test "after back, the steps that count are those to the chalk mark and those from it" {
+  detour = each("eesse", "undo 3", "stool", "stool,ee,back,ee")
+  expect scored(["een", "chalk"] + detour.split(',').list() + ["back", mauds_way[3..]])
+    .contains("Today: 19 steps (Maud 19), 0 wrong notes, 0 hints, gold star\n")
+
+  // Marking time for two calls leaves the rest of Maud's way as it was.
+  expect scored(["ee", "we".repeat(7), "chalk", "stool", "back", mauds_way[2..]])
+    .contains("Today: 33 steps (Maud 19), 0 wrong notes, 0 hints\n")
+}
+
+test "back takes no wrong note or hint off the score" {
+  reply = scored(["chalk", "hint", "s", "back", mauds_way])
+  expect reply.contains("supper.\nToday: 19 steps (Maud 19), 1 wrong note, 1 hint\n")
 }
 
 test "every hint counts, whatever Maud answers" {

@@ -174,6 +174,70 @@ test "a hopeless slip can have both warnings, and one with a way on has neither"
   })
 }
 
+const chalked = "You chalk a small cross on the floor.\n"
+const tiptoed = "You tiptoe back to your chalk mark.\n"
+const no_mark = "You have no chalk mark in this house. Type chalk to make one.\n"
+
+// Returns a reply from the top of its map on.
+fn screen_of(reply: Str) -> Text { reply[reply.find_bytes(" ┌") else panic("there's no map")..] }
+
+test "back returns to the chalk mark as often as I like, and remarks carry on" with scenarios {
+  with_tool(() => {
+    lines: List<Str> = ["back", "een", "chalk", "back", "eesse", "back", "eesse", "back"]
+    said = replies("--week 42", lines)
+    marked = screen_of(said[2])
+    expect said[1] == no_mark + screen_of(said[0]) and said[3] == chalked + marked
+    for at in [4, 6, 8] { expect said[at] == tiptoed + marked }
+    expect said[5].contains("trouble with that bar.\"\nUnder the window: \"ARE YOU COMING")
+    expect said[7].contains("had this bit?\"\nUnder the window: \"WE'VE GOT A BALL")
+  })
+}
+
+test "a chalk mark outlasts stool and undo, and brings back what I could undo" with scenarios {
+  with_tool(() => {
+    lines: List<Str> = ["eenee", "  CHALK ", "stool", "Back", "undo 2", "back", "undo 5", "undo 1"]
+    said = replies("--week 42", lines)
+    expect said[4] == tiptoed + screen_of(said[1]) and said[6] == said[4]
+    expect said[5].contains("♫ C[G]E E") and said[7] == screen_of(said[0])
+    expect said[8].starts_with("There's no more to take back.")
+  })
+}
+
+test "back puts back the cat, or what was left of his music" with scenarios {
+  with_tool(() => {
+    to_cat = "enseeneseseeenseersneeneswneesssswwwwww"
+    lines: List<Str> = [to_cat, "chalk", "sw", "back", "sw", "chalk", "stool", "back", "swww"]
+    said = replies("--week 42 --day wednesday", lines)
+    expect said[3].starts_with("You shove Czerny") and said[4] == tiptoed + screen_of(said[1])
+    expect said[5].starts_with("Czerny meets the keys") and said[5].contains("Coming  & * & & E")
+    expect said[8] == tiptoed + screen_of(said[5]) and said[9].contains("Schoenberg")
+  })
+}
+
+test "a new chalk mark replaces the old one, and a line with more on it does nothing"
+    with scenarios {
+  with_tool(() => {
+    lines: List<Str> = ["chalk", "see", "chalk", "snw", "back 2", "chalk here", "back", "hint"]
+    said = replies("--week 42 --day tuesday", lines)
+    for reply in said[5..7] {
+      expect reply
+        == "Step with n, e, s or w, or type help. Nothing has moved.\n{screen_of(said[4])}"
+    }
+
+    expect said[7] == tiptoed + said[2] and said[8].contains("I always went n e e e.")
+  })
+}
+
+test "getting out rubs out the chalk mark, and so does being caught" with scenarios {
+  with_tool(() => {
+    left = replies("--week 42", ["eeneesseesnenesnee", "chalk", "stool", "back", "e", "back"])
+    expect left[5].starts_with("TUESDAY") and left[6] == no_mark + screen_of(left[5])
+
+    caught = replies("--week 42", ["ee", "chalk", "stool", "s", "stool", "s", "stool", "s", "back"])
+    expect caught[8].contains("marched back") and caught[9] == no_mark + screen_of(caught[8])
+  })
+}
+
 // The shortest quiet ways out of three of week 42's houses.
 const monday_way = "eeneesseesnenesneee"
 const tuesday_way = "seeneeeeesnneeeesssseswwwsswwnwnwswwwwww"

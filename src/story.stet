@@ -23,6 +23,9 @@ pub const help = """
   undo      take back a step (u for short), but not a wrong note
   undo 3    take back three, or any other number (so do uuu and undo 3 steps)
   stool     scuttle back to the piano and begin again. Mother stays put.
+  chalk     mark the place where you are, instead of any earlier mark
+  back      return to your chalk mark, with the tune, the calls and the cat as
+            they were. Mother stays put. Being caught rubs the mark out.
   hint      ask the portrait of Great-Aunt Maud, who used to do this herself
   book      list your best go at each house. Start with --book FILE to keep a
             practice book, which also keeps your place when you stop.
@@ -43,6 +46,12 @@ pub const bump = "Something is in the way. You stop short, without a sound."
 pub const giving_up = "You sit down and actually practice. Your mother wonders what's wrong."
 
 pub const back_at_stool = "You scuttle back to the stool and take a breath."
+
+pub const chalked = "You chalk a small cross on the floor."
+
+pub const back_at_chalk_mark = "You tiptoe back to your chalk mark."
+
+pub const no_chalk_mark = "You have no chalk mark in this house. Type chalk to make one."
 
 pub const found_place = "You find your place in the practice book."
 
