@@ -132,6 +132,14 @@ pub fn Attempt.return_to_stool(edit self) {
 
 pub fn Attempt.chalk(edit self) { @chalk_mark = @moves }
 
+// Puts the mark where these moves lead from the stool. Returns false if this attempt couldn't have
+// made them.
+pub fn Attempt.restore_chalk_mark(edit self, moves: [Move]) -> Bool {
+  if Attempt.retrace(@house, moves, @wrong_notes) is none { return false }
+  @chalk_mark = moves
+  true
+}
+
 // Puts everything back as it was when the chalk mark was made, except Mother. Returns false if
 // there's no mark.
 pub fn Attempt.return_to_chalk_mark(edit self) -> Bool {

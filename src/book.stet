@@ -29,6 +29,7 @@ pub data Bookmark {
   rooms_seen: Set<Int>,
   marks: List<Mark>,
   household: Household,
+  chalk_mark: List<Move>? = none,
 }
 
 // Whether these options may be given while this week is unfinished.

@@ -1,11 +1,12 @@
+import codec
 import ./command
 import ./game { Game }
 import ./score { Score }
 
-// A book with a best, a mark for Saturday, a wrong note and something to undo.
+// A book with a best, a mark for Saturday, a wrong note, something to undo and a chalk mark.
 fn used_book() -> Book {
   var game = Game(42, :monday, Bests())
-  for line in ["eeneesseesnenesneee", "hint", "sn", "stool", "see"] {
+  for line in ["eeneesseesnenesneee", "hint", "sn", "stool", "see", "chalk"] {
     _ = game.respond(command.parse(line))
   }
 
@@ -15,6 +16,20 @@ fn used_book() -> Book {
 test "a book reads back as it was written" {
   book = each(Book(), used_book())
   expect Book.decode(book.encode()) == book
+}
+
+// What came after the title when the game, before it had chalk, saved the same lines as used_book.
+const book_before_chalk = """
+  c3635d8e82e2df1ff9893407c3339b439e71f4a898acb2c55fe1e5f6a3020718a97ec05d23c0c6aa
+  c06f72c0c6aac06f72c0c6aa01182a600101c0387ba102f4a8b2c500c0c35b81706766c0705601c0
+  583701c04e850181f3dc6262182ac0c35b841827767c019df4a813001300
+  """
+
+test "a book from before there was chalk opens as it was, with no chalk mark" {
+  rest = codec.from_hex(book_before_chalk.replace("\n", "")) else panic("that isn't hex")
+  var expected = used_book()
+  if edit expected.bookmark is some(bookmark) { bookmark.chalk_mark = none }
+  expect Book.decode(concat([title, rest])) == expected
 }
 
 test "a book that's cut short anywhere, or has something after it, is refused" {

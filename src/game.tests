@@ -327,7 +327,7 @@ fn stopped(take game: Game) -> Game {
 }
 
 // Following Maud takes the pupil deep into the house, past the cat, and on to the next day.
-type Turn = follow_maud(steps: u8) | stray(Move) | undo(u8) | stool | hint | book
+type Turn = follow_maud(steps: u8) | stray(Move) | undo(u8) | stool | chalk | back | hint | book
 
 fn Game.command_for(self, turn: Turn) -> Command {
   match turn {
@@ -338,6 +338,8 @@ fn Game.command_for(self, turn: Turn) -> Command {
     :stray(move) => :walk([move, move])
     :undo(count) => :undo(count % 8)
     :stool => :stool
+    :chalk => :chalk
+    :back => :back
     :hint => :hint
     :book => :book
   }
@@ -352,6 +354,19 @@ test "stopping after every line changes no reply" (week: Week, day: Day, turns: 
     typed = steady.command_for(turn)
     expect stopping.respond(typed) == steady.respond(typed) and stopping == steady
   }
+}
+
+test "a chalk mark is kept in the book, even at the stool or after a wrong note" {
+  var game = Game(42, :monday, Bests())
+  for line in [each("look", "een", "ene"), "chalk", "stool", "s"] { _ = game.type(line) }
+  var resumed = stopped(game)
+  expect resumed == game and resumed.type("back").starts_with(story.back_at_chalk_mark)
+}
+
+test "a bookmark is refused if its chalk mark is through a wall, or past an unheard wrong note" {
+  bookmark = Game(42, :monday, Bests()).bookmark() else panic("there's no bookmark")
+  chalk_mark: List<Move> = [Move { direction: each(:west, :south) }]
+  expect Game.resume(Bookmark { ..bookmark, chalk_mark }, Bests()) is none
 }
 
 test "a resumed game opens with that day's news, and the map as it was left" {

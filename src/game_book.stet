@@ -17,6 +17,7 @@ fn Game.bookmark(self) -> Bookmark? {
     rooms_seen: @rooms_seen,
     marks: @marks,
     household: @household,
+    chalk_mark: @attempt.chalk_mark,
   }
 }
 
@@ -38,14 +39,16 @@ pub proof fn stopping_makes_no_difference(game: Game, has_quit: Bool, found: Boo
   }
 }
 
-// Returns none if the bookmark's moves and wrong notes don't add up.
+// Returns none if the bookmark's moves, chalk mark and wrong notes don't add up.
 pub fn Game.resume(bookmark: Bookmark, take bests: Bests) -> Game? {
   if bookmark.wrong_notes > bookmark.wrong_notes_today { return none }
   house = builder.build(bookmark.week, bookmark.day)
+  var resumed = try Attempt.retrace(house, bookmark.moves, bookmark.wrong_notes)
+  if bookmark.chalk_mark is some(moves) and not resumed.restore_chalk_mark(moves) { return none }
   Game {
     week: bookmark.week,
     day: bookmark.day,
-    attempt: try Attempt.retrace(house, bookmark.moves, bookmark.wrong_notes),
+    attempt: resumed,
     wrong_notes_today: bookmark.wrong_notes_today,
     hints_today: bookmark.hints_today,
     rooms_seen: bookmark.rooms_seen,

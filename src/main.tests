@@ -305,6 +305,15 @@ test "a book keeps my place and my bests from one start to the next" with scenar
   })
 }
 
+test "a book keeps my chalk mark until the week is dropped" with scenarios {
+  with_tool(() => {
+    marked = replies("--week 42", ["eenee"])[1]
+    _ = practice("--week 42", ["eenee", "chalk", "stool"])
+    expect practice("", ["back"]).ends_with("\n{tiptoed}{screen_of(marked)}\n")
+    expect practice("--week 42 --afresh", ["back"]).contains(no_mark)
+  })
+}
+
 // The game has to exit with this code and these words, print nothing and leave the book alone.
 fn expect_refusal(options: Str, exit_code: Int, words: Str) {
   before = read_file_bytes("mine")
