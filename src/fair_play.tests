@@ -271,3 +271,46 @@ test "no wrong note is forgotten that day, or held over" (week: Week, slips: [Sl
     if day is :friday { expect reply.contains(report) }
   }
 }
+
+// The screens that a player would see now, and after undoing more and more.
+fn screens_behind(take game: Game) -> List<Screen> {
+  var screens = List<Screen>()
+  for line in ["look", "undo", "undo 3", "undo 9999"] { screens.push(read_screen(game.type(line))) }
+  screens
+}
+
+type Try = chalk | back | undo | stool | slip | stray(Way) | follow_hints(u8)
+
+test "back shows what chalk did, until I'm out or caught" (week: Week, day: Day, tries: [Try; 16]) {
+  set_time_limit(120s)  // Each hint searches the house.
+  var game = Game(week, day), chalked: List<Screen>? = none, shouts = 0
+  for tried in tries {
+    lines: List<Text> = match tried {
+      :chalk => ["chalk"]
+      :back => ["back"]
+      :undo => ["undo 2"]
+      :stool => ["stool"]
+      :slip => ["nesw", "swne"]
+      :stray(way) => [way.name]
+      :follow_hints(count) => List.filled(count % 16, Text("hint"))
+    }
+
+    for line in lines {
+      before = screens_behind(game)
+      var reply = game.type(line)
+      if reply.cut_text("I always went ").1 is some(route) { reply = game.type(route.cut('.').0) }
+      if game.is_over { return }
+
+      if reply.contains("From the top") { shouts += 1 }
+      if reply.contains("marched back") { chalked = none }
+      if reply.contains("\n\n") { (chalked, shouts) = (none, 0) }  // It's the next morning.
+      if line == "chalk" { chalked = before }
+      if line == "back" {
+        expect reply.starts_with("You tiptoe") == (chalked is not none)
+      }
+
+      if line is "chalk" | "back" { expect screens_behind(game) == (chalked else before) }
+      expect reply.lines().has("Mother  {mother_after(shouts)}")
+    }
+  }
+}
