@@ -27,6 +27,12 @@ pub type Attempt {
     and trace.state == @state
     and trace.past == @past
     and trace.wrong_notes <= @wrong_notes
+  // The chalk mark's moves can always be made again.
+  claim if @chalk_mark is some(moves) { can_retrace(@house, moves, @wrong_notes) }
+
+spec fn can_retrace(house: House, moves: [Move], wrong_notes: Int) -> Bool {
+  route.traced(house, moves) is some(trace) and trace.wrong_notes <= wrong_notes
+}
 
 pub fn Attempt.new(take house: House) -> Attempt {
   claim result.wrong_notes == 0 and result.state.place == music.top
@@ -34,6 +40,7 @@ pub fn Attempt.new(take house: House) -> Attempt {
     and result.state == walk.start(old house)
     and result.past.is_empty()
     and result.moves.is_empty()
+    and result.chalk_mark is none
 
   Attempt { state: walk.start(house), house }
 }
@@ -43,11 +50,12 @@ pub fn Attempt.new(take house: House) -> Attempt {
 // going on could have got there.
 pub fn Attempt.retrace(take house: House, moves: [Move], wrong_notes: Int) -> Attempt? {
   claim (result is not none)
-    == (wrong_notes < patience
-      and route.traced(old house, moves) is some(trace)
-      and trace.wrong_notes <= wrong_notes)
+    == (wrong_notes < patience and can_retrace(old house, moves, wrong_notes))
   claim if result is some(attempt) {
-    attempt.house == old house and attempt.moves == moves and attempt.wrong_notes == wrong_notes
+    attempt.house == old house
+      and attempt.moves == moves
+      and attempt.wrong_notes == wrong_notes
+      and attempt.chalk_mark is none
   }
 
   if not 0 <= wrong_notes < patience { return none }
@@ -55,7 +63,7 @@ pub fn Attempt.retrace(take house: House, moves: [Move], wrong_notes: Int) -> At
   for done, move in moves {
     invariant attempt.house == old house and attempt.moves == moves[..done]
     invariant route.traced(attempt.house, attempt.moves)?.wrong_notes == attempt.wrong_notes
-    invariant attempt.wrong_notes <= wrong_notes
+    invariant attempt.wrong_notes <= wrong_notes and attempt.chalk_mark is none
 
     proof route.traces_part(attempt.house, moves, done + 1)
     _ = try attempt.step(move)
@@ -81,7 +89,7 @@ pub fn Attempt.step(edit self, move: Move) -> Outcome? {
   }
 
   claim @wrong_notes == old @wrong_notes + (if result is some(:wrong) { 1 } else { 0 })
-  claim @house == old @house
+  claim @house == old @house and @chalk_mark == old @chalk_mark
   claim @moves == if result is none { old @moves } else { old @moves + [move] }
 
   // If Mother has heard nothing, the moves that end outside are a quiet way out from the stool.
@@ -110,7 +118,7 @@ pub fn Attempt.step(edit self, move: Move) -> Outcome? {
 
 // Takes back the last step. Returns false if there's none since the start or the last wrong note.
 pub fn Attempt.undo(edit self) -> Bool {
-  claim @wrong_notes == old @wrong_notes and @house == old @house
+  claim @wrong_notes == old @wrong_notes and @house == old @house and @chalk_mark == old @chalk_mark
   claim result == not (old @past).is_empty()
   claim if result { @past + [@state] == old @past } else { identical(self, old self) }
   claim if result { @moves == (old @moves)[..old @moves.size - 1] }
@@ -122,7 +130,7 @@ pub fn Attempt.undo(edit self) -> Bool {
 
 // Puts everything back as it was at the start, except Mother.
 pub fn Attempt.return_to_stool(edit self) {
-  claim @state == walk.start(old @house) and @house == old @house
+  claim @state == walk.start(old @house) and @house == old @house and @chalk_mark == old @chalk_mark
   claim @wrong_notes == old @wrong_notes and @past.is_empty() and @moves.is_empty()
 
   @past.clear()
@@ -130,11 +138,35 @@ pub fn Attempt.return_to_stool(edit self) {
   @state = walk.start(@house)
 }
 
-pub fn Attempt.chalk(edit self) { @chalk_mark = @moves }
+pub fn Attempt.chalk(edit self) {
+  claim is_unmoved(old self, self) and is_chalked_at(self, old self)
+
+  @chalk_mark = @moves
+}
+
+// Nothing has changed, unless it's the chalk mark.
+pub spec fn is_unmoved(before: Attempt, after: Attempt) -> Bool {
+  after.house == before.house
+    and after.wrong_notes == before.wrong_notes
+    and is_same_place(before, after)
+}
+
+// The spot, the tune, the calls, the cat, what can be undone and the steps to score are all alike.
+pub spec fn is_same_place(one: Attempt, other: Attempt) -> Bool {
+  one.state == other.state and one.past == other.past and one.moves == other.moves
+}
+
+// The chalk mark is the one that the pupil would have made when things stood as in `then`.
+pub spec fn is_chalked_at(now: Attempt, then: Attempt) -> Bool {
+  now.house == then.house and now.chalk_mark == then.moves
+}
 
 // Puts the mark where these moves lead from the stool. Returns false if this attempt couldn't have
 // made them.
 pub fn Attempt.restore_chalk_mark(edit self, moves: [Move]) -> Bool {
+  claim result == (@wrong_notes < patience and can_retrace(@house, moves, @wrong_notes))
+  claim is_unmoved(old self, self) and if result { @chalk_mark == moves }
+
   if Attempt.retrace(@house, moves, @wrong_notes) is none { return false }
   @chalk_mark = moves
   true
@@ -144,6 +176,12 @@ pub fn Attempt.restore_chalk_mark(edit self, moves: [Move]) -> Bool {
 // there's no mark.
 pub fn Attempt.return_to_chalk_mark(edit self) -> Bool {
   require not @is_caught()
+  claim @house == old @house and @wrong_notes == old @wrong_notes and @chalk_mark == old @chalk_mark
+  claim result == (@chalk_mark is not none)
+  claim if result { @chalk_mark == @moves } else { identical(self, old self) }
+  claim every then: Attempt {
+    if is_chalked_at(old self, then) { is_same_place(then, self) }
+  }
 
   moves = @chalk_mark else return false
   there = Attempt.retrace(@house, moves, @wrong_notes) else panic("those moves were made before")

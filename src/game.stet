@@ -48,6 +48,7 @@ spec fn is_fresh(attempt: Attempt) -> Bool {
   attempt.state == walk.start(attempt.house)
     and attempt.wrong_notes == 0
     and attempt.past.is_empty()
+    and attempt.chalk_mark is none
 }
 
 pub fn Game.opening(self) -> List<Text> {
@@ -110,11 +111,33 @@ pub fn Game.respond(edit self, command: Command) -> List<Text> {
   }
 
   // Going back moves the pupil, the calls and the cat. It never moves Mother or mends the report.
-  claim if command is :undo(_) | :stool { only_pupil_moved(old self, self) }
+  claim if command is :undo(_) | :stool | :back { only_pupil_moved(old self, self) }
   claim if command is :undo(count) { is_undone(old @attempt, @attempt, count) }
   claim if command is :stool {
     @attempt.state == walk.start(@attempt.house) and @attempt.past.is_empty()
   }
+
+  // Making a chalk mark moves nothing.
+  claim if command is :chalk {
+    identical(self, Game { ..old self, attempt: @attempt })
+      and attempt.is_unmoved(old @attempt, @attempt)
+      and attempt.is_chalked_at(@attempt, old @attempt)
+  }
+
+  // `back` puts the pupil exactly where they chalked, and with no mark it moves nothing.
+  claim every then: Attempt {
+    if command is :back and attempt.is_chalked_at(old @attempt, then) {
+      attempt.is_same_place(then, @attempt)
+    }
+  }
+
+  claim if command is :back and old @attempt.chalk_mark is none { identical(self, old self) }
+
+  // A chalk mark is never lost, except to a new one, the way out or Mother coming in.
+  claim @attempt.chalk_mark == old @attempt.chalk_mark
+    or command is :chalk
+    or @marks != old @marks
+    or (@wrong_notes_today > old @wrong_notes_today and old @attempt.wrong_notes == 2)
 
   // Undoing as far as Maud says leads to a place with a quiet way out.
   claim if (old @attempt).hint() returns advice {
@@ -167,11 +190,12 @@ spec fn is_stranded(now: Attempt) -> Bool {
   now.wrong_notes > 0 and not attempt.can_escape(now.house, now.state)
 }
 
-// Mother, the house, the day and the report are all as they were.
+// Mother, the house, the chalk mark, the day and the report are all as they were.
 spec fn only_pupil_moved(before: Game, after: Game) -> Bool {
   identical(after, Game { ..before, attempt: after.attempt })
     and after.attempt.house == before.attempt.house
     and after.attempt.wrong_notes == before.attempt.wrong_notes
+    and after.attempt.chalk_mark == before.attempt.chalk_mark
 }
 
 // The last `count` steps have been taken back, or as many of them as could be.
@@ -201,6 +225,7 @@ spec fn has_walked(before: Game, after: Game, moves: [Move]) -> Bool {
       and after.attempt.state == line.state
       and after.attempt.past == before.attempt.past + line.trail
       and after.attempt.wrong_notes == before.attempt.wrong_notes
+      and after.attempt.chalk_mark == before.attempt.chalk_mark
       and after.wrong_notes_today == before.wrong_notes_today
     :wrong => is_same_day(before, after)
       and after.wrong_notes_today == before.wrong_notes_today + 1
@@ -210,6 +235,7 @@ spec fn has_walked(before: Game, after: Game, moves: [Move]) -> Bool {
         after.attempt.state == line.state
           and after.attempt.past.is_empty()
           and after.attempt.wrong_notes == before.attempt.wrong_notes + 1
+          and after.attempt.chalk_mark == before.attempt.chalk_mark
       }
     :outside => is_day_done(before, after)
   }
@@ -248,6 +274,7 @@ fn Game.walk(edit self, moves: [Move]) -> List<Text> {
     invariant if done == 0 { identical(self, old self) }
     invariant is_same_day(old self, self) and @wrong_notes_today == old @wrong_notes_today
     invariant @attempt.wrong_notes == old @attempt.wrong_notes
+    invariant @attempt.chalk_mark == old @attempt.chalk_mark
     invariant @attempt.past.size == (old @attempt.past).size + done
     invariant {
       rest = route.walked(@attempt.house, @attempt.state, moves[done..])
