@@ -28,6 +28,17 @@ printf 'hint\nUndo 1000001 steps.\nhint\n' | "$PROGRAM" --book long > out
 grep -q 'Undo 1000001 steps' out
 grep -q 'I always went' out
 
+# A chalk mark at the end of that walk is kept too, with every step that it can undo.
+{
+  printf 'stool\neeneswsww'
+  yes ns | head -n 500000 | tr -d '\n'
+  printf '\nchalk\n'
+} | "$PROGRAM" --book long > out
+started=$(date +%s)
+printf 'stool\nback\nhint\n' | "$PROGRAM" --book long > out
+[ $(($(date +%s) - started)) -le 5 ] || { echo 'a far chalk mark was slow to go back to'; exit 1; }
+grep -q 'Undo 1000001 steps' out
+
 # This game saves as fast as it can, and no rival gets in between one file and the next.
 ln -s mine link
 { echo s; yes look; } | timeout 50 "$PROGRAM" --week 42 --book mine > out &
