@@ -31,19 +31,21 @@ Step with `n`, `e`, `s` and `w`, as many to a line as you like. Here `ee` plays 
 - Any other note sends the tune back to the top and brings Mother nearer. The third brings her in, and she remembers it for the rest of the day. You stay where you stand after the first two, and are told if that leaves no quiet way on.
 - Later days bring silent rugs (`~`), a cat (`&`) who buys five steps of anything once he's shoved onto the keys, loose boards that sound twice (small letters), and wardrobes that lead to each other (digits).
 
-The other commands are `undo`, `stool`, `hint`, `book`, `look`, `help` and `quit`. `undo 3` takes back three steps, as do `undo 3 steps` and `uuu`. It may end in a full stop, as Maud's hint does.
+The other commands are `undo`, `stool`, `chalk`, `back`, `hint`, `book`, `look`, `help` and `quit`. `undo 3` takes back three steps, as do `undo 3 steps` and `uuu`. It may end in a full stop, as Maud's hint does.
+
+Before you try a turning, type `chalk` to mark the place where you are. It replaces any earlier mark, and isn't drawn on the map. `back` returns you there as often as you like, even after `undo`, `stool` or a wrong note. The tune, the calls, the cat and what you can undo are as they were when you chalked, but Mother stays where she is and forgets nothing. The mark is rubbed out when you get out of the house, or are caught.
 
 ## The practice book
 Without `--book FILE`, nothing is saved or scored. With it, the game is saved before the opening and each reply are printed, so you can stop however you like. A missing or empty FILE is a new book.
 
-- If the book has an unfinished week, you carry on just where you were, and Mother remembers everything. `--week` may then name only that week, and `--day` only the day that you began on or are on now.
+- If the book has an unfinished week, you carry on just where you were, with your chalk mark, and Mother remembers everything. `--week` may then name only that week, and `--day` only the day that you began on or are on now.
 - `--afresh` drops the unfinished week, and keeps your bests. After Saturday's report, the next start begins a week as usual.
 
 Each way out gets a score:
 
     Today: 21 steps (Maud 19), 0 wrong notes, 1 hint
 
-Steps run from the stool through the way out. Wrong ones count, but bumps, undone steps and those before your last `stool` or catch don't. Maud's number is the length of the shortest quiet way out. Wrong notes and hints are the whole day's. Match Maud with neither, and you get a gold star.
+Steps run from the stool through the way out. Wrong ones count, but bumps, undone steps and those before your last `stool` or catch don't. `back` puts the count back to what it was when you chalked. Maud's number is the length of the shortest quiet way out. Wrong notes and hints are the whole day's. Match Maud with neither, and you get a gold star.
 
 The book keeps your best go at each house: fewest wrong notes, then fewest hints, then fewest steps. The command `book` lists them.
 
@@ -72,12 +74,14 @@ The game, once a line has been read as a command:
 - Each wrong note brings Mother one stage nearer, and counts toward the day's mark. The third starts the same house again. The way out records the mark, and starts the next day's house or ends the week.
 - Once Mother has heard a wrong note, the Mother line doesn't have her "suspecting nothing" again that day. The line at the way out is made from the mark that goes on the report. Putting that mark into words is only tested.
 - After a wrong note, the line above the map is "There's no quiet way on from here…" exactly when Mother hasn't come in and there's no quiet way out. That no other reply says so is only tested.
-- `undo` takes back just the steps asked for, as far as the last wrong note or `stool`. `stool` puts back the start of the house. Neither moves Mother or changes a mark.
+- `undo` takes back just the steps asked for, as far as the last wrong note or `stool`. `stool` puts back the start of the house. Neither moves Mother or changes the day's mark.
+- `chalk` changes nothing but the chalk mark. `back` puts you exactly where you last chalked, with the same tune, call, cat, steps to undo and steps to score. It leaves Mother, the day's counts, the remarks' turns and the rooms that you've seen alone, and with no chalk mark it changes nothing.
+- Being caught rubs out the chalk mark, and each morning begins with none. Nothing else changes it but a new `chalk`.
 - Until the game is over, every reply ends with the screen and the Mother line for how things then stand. A warning follows exactly when no step is safe. What else those lines say is only tested.
 - Every beat of the forecast behind **Coming** is right. Stepping on an ordinary board with its first note is never wrong, and nor is a step that it says is hidden. After such a step the other beats each move up by one, unless you shoved the cat, went outside or typed `r`.
 
 The practice book:
-- After any reply in an unfinished week, `quit` included, the game that's taken up from the book equals the one that was put in it. A book's bytes read back as that book. Getting those bytes into the file and out again, and choosing whether to carry on, are only tested.
+- After any reply in an unfinished week, `quit` included, the game that's taken up from the book equals the one that was put in it, chalk mark and all. A book's bytes read back as that book. Getting those bytes into the file and out again, and choosing whether to carry on, are only tested.
 - No reply loses a best or replaces it with a worse one. Recording a go keeps the better of it and the old best, and leaves the other houses alone. That each go is recorded under its own house, and that a new week or `--afresh` starts with the old bests, are only tested.
 - A score earns a gold star exactly when the steps that it counts are a shortest quiet way out, and the day has had no hint and no wrong note. Maud's number is the length of such a way. Handing it the day's counts, and putting it into words, are only tested.
 - Every opening and reply is printed by one function, which first saves the game if it has a book's file. That `--book` gives it that file is only tested.
@@ -101,7 +105,9 @@ These are proved of every house and hint that you're given, but only because the
 - That each plan is read as it's drawn, that each piece is longer, and that each day adds an oddity: all five days. That a quiet way out can't avoid the new oddity: two weeks.
 - That the Mother line, the way out and the report agree with the shouts that a player has counted: generated weeks, with up to seven wrong notes a day.
 - That the file is left whole by a kill, a power cut or a failing disk, and as it was by a refusal or a failure, and that two games can't share it: simulated at each file operation, and examples on a real disk. That damage is noticed: every cut and every change of one byte in one book.
-- That a book with a million steps to undo opens quickly: test/practice_book.sh. slow/full_book.sh, which the gate doesn't run, does the same for a book of all 4,995 houses.
+- That a book from before there was chalk still opens: one example.
+- What `chalk` and `back` say: examples. That the screen after `back` is the one that you chalked at: generated games too.
+- That a book with a million steps to undo opens quickly, and that `back` to a mark that far is quick: test/practice_book.sh. slow/full_book.sh, which the gate doesn't run, does the same for a book of all 4,995 houses.
 - That the cat's music lasts five steps: examples.
 - Reading commands and options, printing the replies, the words of the Mother line, the shouts, hints and report, and the story: examples.
 
