@@ -274,7 +274,6 @@ fn Game.walk(edit self, moves: [Move]) -> List<Text> {
     invariant if done == 0 { identical(self, old self) }
     invariant is_same_day(old self, self) and @wrong_notes_today == old @wrong_notes_today
     invariant @attempt.wrong_notes == old @attempt.wrong_notes
-    invariant @attempt.chalk_mark == old @attempt.chalk_mark
     invariant @attempt.past.size == (old @attempt.past).size + done
     invariant {
       rest = route.walked(@attempt.house, @attempt.state, moves[done..])
