@@ -60,7 +60,7 @@ The book keeps your best go at each house: fewest wrong notes, then fewest hints
 Each of these leaves FILE as it was. NOTES.md has the one exception, for a disk that fails twice running.
 
 ## What's proved, and what isn't
-The proofs cover calls that return. None says that the game can't panic or hang.
+The proofs cover calls that return. None says that the game can't panic or hang. A *quiet way out* is a series of steps that gets outside with no wrong note, and without `undo`, `stool` or `back`.
 
 ### Proved
 One step, in any house:
@@ -71,25 +71,28 @@ One step, in any house:
 
 The game, once a line has been read as a command:
 - `look`, `book`, `help` and a line that isn't understood change nothing, and `hint` only adds one to the day's hints. A line of steps stops at a wall, a wrong note or the way out, and the bump itself changes nothing.
-- Each wrong note brings Mother one stage nearer, and counts toward the day's mark. The third starts the same house again. The way out records the mark, and starts the next day's house or ends the week.
-- Once Mother has heard a wrong note, the Mother line doesn't have her "suspecting nothing" again that day. The line at the way out is made from the mark that goes on the report. Putting that mark into words is only tested.
+- Each wrong note brings Mother one stage nearer, and adds one to the day's count. The third starts the same house again. The way out records that count for Saturday's report, and starts the next day's house or ends the week.
+- Once Mother has heard a wrong note, the Mother line doesn't have her "suspecting nothing" again that day. The line at the way out is made from the same count that's recorded for the report. Putting that count into words is only tested.
 - After a wrong note, the line above the map is "There's no quiet way on from here…" exactly when Mother hasn't come in and there's no quiet way out. That no other reply says so is only tested.
-- `undo` takes back just the steps asked for, as far as the last wrong note or `stool`. `stool` puts back the start of the house. Neither moves Mother or changes the day's mark.
-- `chalk` changes nothing but the chalk mark. `back` puts you exactly where you last chalked, with the same tune, call, cat, steps to undo and steps to score. It leaves Mother, the day's counts, the remarks' turns and the rooms that you've seen alone, and with no chalk mark it changes nothing.
+- `undo` takes back just the steps asked for, as far as the last wrong note or `stool`. `stool` puts back the start of the house. Neither moves Mother or changes the day's counts of wrong notes and hints.
+- `chalk` changes nothing but the chalk mark. `back` puts you exactly where you last chalked, with the same tune, call, cat, steps to undo and steps to score. It doesn't change Mother, the day's counts, which remarks come next or which rooms you've seen. With no chalk mark it changes nothing.
 - Being caught rubs out the chalk mark, and each morning begins with none. Nothing else changes it but a new `chalk`.
 - Until the game is over, every reply ends with the screen and the Mother line for how things then stand. A warning follows exactly when no step is safe. What else those lines say is only tested.
-- Every beat of the forecast behind **Coming** is right. Stepping on an ordinary board with its first note is never wrong, and nor is a step that it says is hidden. After such a step the other beats each move up by one, unless you shoved the cat, went outside or typed `r`.
+- The list of notes and hidden steps that **Coming** is written from is right. If it begins with a note, a step onto an ordinary board with that note is never wrong. If it begins with a hidden step, no step is wrong. After such a step the rest of the list moves up by one, unless you shoved the cat, went outside or typed `r`.
 
 The practice book:
-- After any reply in an unfinished week, `quit` included, the game that's taken up from the book equals the one that was put in it, chalk mark and all. A book's bytes read back as that book. Getting those bytes into the file and out again, and choosing whether to carry on, are only tested.
-- No reply loses a best or replaces it with a worse one. Recording a go keeps the better of it and the old best, and leaves the other houses alone. That each go is recorded under its own house, and that a new week or `--afresh` starts with the old bests, are only tested.
-- A score earns a gold star exactly when the steps that it counts are a shortest quiet way out, and the day has had no hint and no wrong note. Maud's number is the length of such a way. Handing it the day's counts, and putting it into words, are only tested.
-- Every opening and reply is printed by one function, which first saves the game if it has a book's file. That `--book` gives it that file is only tested.
+- After any reply in an unfinished week, `quit` included, the book holds the whole game: taken up again, it's just as it was, chalk mark and bests too. Choosing whether to carry on is only tested.
+- While a game runs, no reply loses a best or replaces it with a worse one. Recording a go keeps the better of it and the old best, and leaves the other houses alone. That the bests are still in the book after Saturday's report, in a new week and after `--afresh` is only tested.
+- A score earns a gold star exactly when the steps that it counts are a shortest quiet way out, and it counts no hint and no wrong note. Maud's number is the length of such a way. That a score gets the day's real counts, is recorded under its own house and is printed rightly is only tested.
+- If the game has a book's file, it prints no opening or reply until it has saved. That `--book` gives it that file is only tested.
+- A book's bytes read back as that book.
+
+None of these proofs reaches the file itself: writing it, reading it and locking it are only tested. REVIEWS.md has a case where a save writes over a book that was copied there during the game.
 
 The search and the houses:
-- The search misses no quiet way out, and finds none longer than it need be. So a hint gives steps exactly when there's still a quiet way out.
-- At a dead end, a hint undoes as far as a place with a quiet way out, and one step fewer wouldn't do. It sends you to the stool only if undoing all that you can wouldn't help.
-- Undoing as many steps as a hint says leaves you at that place. That its words can be typed back as that number is only tested.
+- The search finds a quiet way out whenever there is one, and it's a shortest one. So a hint gives steps exactly when there's still a quiet way out.
+- If a hint says to undo some steps, undoing them leaves you at a place with a quiet way out, and one step fewer wouldn't do. That its words can be typed back as that number is only tested.
+- A hint sends you to the stool only if undoing all that you can wouldn't help. It takes no account of your chalk mark, so `back` still might.
 - The builder changes nothing in a day's planned house but the notes of its boards. Calls come every 7 steps, or every 9 from Thursday.
 
 ### Checked at run time
