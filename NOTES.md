@@ -1,7 +1,7 @@
 # Notes
 
 ## Open questions about the spec
-- Which steps does a score count after `back`? Here it's those that led to the chalk mark, and those taken since the last `back`. So a turning that came to nothing costs no steps, as with `undo` or `stool`, and a gold star can still be earned. A wrong note on that turning still counts as a wrong note.
+None.
 
 ## Rules that must always hold
 1. Every house has a way out that arouses no suspicion.
@@ -48,7 +48,7 @@
 - A week is unfinished from its opening until Saturday's report, even if no step has been taken.
 - In an unfinished week, `--day` may name the day that it began on or today, but not a day between.
 - `--afresh` forgets the hints and wrong notes of the week that it drops, so a way out that was learned from Maud can earn a gold star on a later go.
-- A score's steps run from the stool through the way out. Wrong ones count. Bumps, undone steps, and those before the last `stool` or catch don't. `back` puts the count back to what it was when the chalk mark was made. A score's wrong notes and hints are all of that day's, whatever Maud answered.
+- A score's steps run from the stool through the way out. Wrong ones count. Bumps, undone steps, and those before the last `stool` or catch don't. After `back`, a score counts the steps that led to the chalk mark and those since, so a turning that came to nothing costs no steps. A score's wrong notes and hints are all of that day's, whatever Maud answered.
 - A book that's in use or damaged is reported as that, before `--week` and `--day` are compared with it.
 - A folder, a pipe or a device gets `can't use`. So does a book that's removed or replaced during a game, which then stops rather than write over what's there.
 - A save replaces the file, so its folder has to be writable too. A symbolic link is followed, and a second hard link keeps the old book.
