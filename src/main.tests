@@ -405,6 +405,22 @@ test "a reply that can't be saved isn't printed" with scenarios {
   })
 }
 
+test "a book that's copied back during a game stops the game, and is kept" with scenarios {
+  line = each("look", "quit")
+  with_tool(() => {
+    _ = run_command("--week 42 --book backup", input: monday_way)
+    backup = read_file_bytes("backup") else panic("nothing was saved")
+    player = start_command("--week 7 --book mine")
+    wait_for_screens(player, 1)
+    opening = player.stdout()
+    write_file("mine", backup)
+    player.type_text("{line}\n")
+    expect player.wait_for_exit(10s) == 1 and player.stderr().contains("can't use")
+    expect player.stdout() == opening and read_file_bytes("mine") == backup
+    expect practice("", ["book"]).contains("gold star")
+  })
+}
+
 test "a running game keeps others out, and a killed one loses nothing" with scenarios {
   with_tool(() => {
     player = start_command("--week 42 --book mine")
