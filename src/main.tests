@@ -1,5 +1,8 @@
 // These tests run the real main on a simulated machine.
-import server/scenarios { HostProcess, read_file_bytes, run_command, start_command, write_file }
+import sim
+import server/scenarios {
+  HostProcess, read_file, read_file_bytes, run_command, start_command, write_file,
+}
 
 fn with_tool(scene: fn()) { scenarios.run(main, autostart: false, scene) }
 
@@ -418,6 +421,33 @@ test "a book that's copied back during a game stops the game, and is kept" with 
     expect player.wait_for_exit(10s) == 1 and player.stderr().contains("can't use")
     expect player.stdout() == opening and read_file_bytes("mine") == backup
     expect practice("", ["book"]).contains("gold star")
+  })
+}
+
+test "taking back a failed save doesn't write over what I've put there since" with scenarios {
+  has_book = each(false, true)
+  operation = each(1..=40)
+  with_tool(() => {
+    if has_book { _ = practice("--week 42", []) }
+    before = read_file_bytes("mine") else []
+    (run, has_meddled) = sim.pause_at_file_operation(
+      operation,
+      1m,
+      () => run_command("--week 7 --afresh --book mine"),
+      _ => {
+        if (read_file_bytes("mine") else []) == before { return false }
+        write_file("mine", "Dear diary")
+        scenarios.main_host().edit_disk(disk => { disk.failing_syncs = 1 })
+        true
+      },
+    )
+
+    if operation == 40 { expect has_meddled is none }  // So no operation was left out.
+    if has_meddled == true {
+      expect read_file("mine") == "Dear diary"
+    } else {
+      expect run.exit_code == 0
+    }
   })
 }
 
