@@ -20,6 +20,7 @@ None.
 14. With a practice book, no opening or reply is printed until it has been saved. A refusal or a failure leaves the file as it was, with one exception. If the disk fails at the very end of a save, and again while the old book is being put back, the game stops with `can't use` and prints nothing more, but the file has that last save.
 15. `back` always puts me exactly where I chalked, with the same coming notes, call and cat.
 16. Making a chalk mark moves nothing.
+17. The game never writes over what I put in its book's place while it waited for my line.
 
 ## Other rules
 - The piece needn't be finished before you leave, even if you never get past its first bar. It goes round again after its last note, and the way out is open at any time.
@@ -50,5 +51,6 @@ None.
 - `--afresh` forgets the hints and wrong notes of the week that it drops, so a way out that was learned from Maud can earn a gold star on a later go.
 - A score's steps run from the stool through the way out. Wrong ones count. Bumps, undone steps, and those before the last `stool` or catch don't. After `back`, a score counts the steps that led to the chalk mark and those since, so a turning that came to nothing costs no steps. A score's wrong notes and hints are all of that day's, whatever Maud answered.
 - A book that's in use or damaged is reported as that, before `--week` and `--day` are compared with it.
-- A folder, a pipe or a device gets `can't use`. So does a book that's removed or replaced during a game, which then stops rather than write over what's there.
+- A folder, a pipe or a device gets `can't use`. So does a book that's removed during a game, or replaced by `mv` even with an exact copy. Copying the same bytes into it, or changing only its date, doesn't stop the game.
+- The end of the input saves nothing, so it exits with 0 even if the book has been changed.
 - A save replaces the file, so its folder has to be writable too. A symbolic link is followed, and a second hard link keeps the old book.

@@ -54,10 +54,12 @@ The book keeps your best go at each house: fewest wrong notes, then fewest hints
 | 2 | `unfinished` | `--week` or `--day` doesn't fit the unfinished week |
 | 2 | `--afresh needs --book` | There's no book to begin afresh in |
 | 1 | `not a practice book` | FILE is something else, or is cut short or damaged |
-| 1 | `can't use` | FILE can't be read or written, or its folder can't be written |
+| 1 | `can't use` | FILE can't be read or written, or its folder can't be written, or it was changed during the game |
 | 1 | `in use` | Another running game has it open. A killed game doesn't count |
 
 Each of these leaves FILE as it was. NOTES.md has the one exception, for a disk that fails twice running.
+
+If you copy over FILE, edit it, empty it or remove it while the game waits, the game stops at your next line with no reply, and FILE stays as you left it. Each save compares every byte just before it puts a new file in the old one's place. So a change can still be lost if it's made in the instant between those two steps, or by a program that opened FILE before a save and only writes to it afterward.
 
 ## What's proved, and what isn't
 The proofs cover calls that return. None says that the game can't panic or hang. A *quiet way out* is a series of steps that gets outside with no wrong note, and without `undo`, `stool` or `back`.
@@ -87,7 +89,7 @@ The practice book:
 - If the game has a book's file, it prints no opening or reply until it has saved. That `--book` gives it that file is only tested.
 - A book's bytes read back as that book.
 
-None of these proofs reaches the file itself: writing it, reading it and locking it are only tested. REVIEWS.md has a case where a save writes over a book that was copied there during the game.
+None of these proofs reaches the file itself: writing it, reading it and locking it are only tested.
 
 The search and the houses:
 - The search finds a quiet way out whenever there is one, and it's a shortest one. So a hint gives steps exactly when there's still a quiet way out.
@@ -108,6 +110,7 @@ These are proved of every house and hint that you're given, but only because the
 - That each plan is read as it's drawn, that each piece is longer, and that each day adds an oddity: all five days. That a quiet way out can't avoid the new oddity: two weeks.
 - That the Mother line, the way out and the report agree with the shouts that a player has counted: generated weeks, with up to seven wrong notes a day.
 - That the file is left whole by a kill, a power cut or a failing disk, and as it was by a refusal or a failure, and that two games can't share it: simulated at each file operation, and examples on a real disk. That damage is noticed: every cut and every change of one byte in one book.
+- That what's put in the book's place isn't written over: generated changes that keep the file's date, and examples on a real disk.
 - That a book from before there was chalk still opens: one example.
 - What `chalk` and `back` say: examples. That the screen after `back` is the one that you chalked at: generated games too.
 - That a book with a million steps to undo opens quickly, and that `back` to a mark that far is quick: test/practice_book.sh. slow/full_book.sh, which the gate doesn't run, does the same for a book of all 4,995 houses.

@@ -14,8 +14,18 @@ pub table Refusal | message: LogLine {
 
 pub type BookFile {
   path: Path,
-  locked: io.File,
+  locked: Locked,
   is_new: Bool,  // There was no file before this game, and nothing has been saved yet.
+}
+
+// A file that this game has locked, and what the game found or put in it.
+type Locked { file: io.File, contents: List<u8> }
+
+// The lock only keeps out other games, and a file's size and date needn't show a change.
+fn Locked.is_untouched(self, path: Path) -> Bool {
+  @file.read_exact(0, @contents.size) == @contents
+    and @file.size() == @contents.size
+    and leads_to(path, @file)
 }
 
 pub fn BookFile.open(named: Path) -> BookFile {
@@ -23,32 +33,39 @@ pub fn BookFile.open(named: Path) -> BookFile {
   found = io.stat(path)
   if found is some(stat) and stat.kind is not :file | :folder { fail io.error(path, :not_file) }
 
-  locked = io.open_to_write(path, durable: false)
-  locked.lock(wait: 0s) catch io.Error { reason: :busy, .. } { fail Refusal.in_use }
+  file = io.open_to_write(path, durable: false)
+  file.lock(wait: 0s) catch io.Error { reason: :busy, .. } { fail Refusal.in_use }
 
   // If the name has moved on since it was opened, another game has just saved.
-  if not leads_to(path, locked) { fail Refusal.in_use }
-  BookFile { path, is_new: found is none and locked.size() == 0, locked }
+  if not leads_to(path, file) { fail Refusal.in_use }
+  contents = read_contents(file)
+  is_new = found is none and contents.is_empty()
+  BookFile { path, locked: Locked { file, contents }, is_new }
 }
 
 fn leads_to(path: Path, file: io.File) -> Bool {
   io.stat(path) is some(stat) and stat.is_same_file(file.stat())
 }
 
-pub fn BookFile.read(self) -> Book {
-  if @locked.size() == 0 { return Book() }
+fn read_contents(file: io.File) -> List<u8> {
+  if file.size() == 0 { return [] }
 
   // Some other file may be too large to read whole.
-  start = @locked.read_exact(0, book.title.size) else fail Refusal.not_a_book
+  start = file.read_exact(0, book.title.size) else fail Refusal.not_a_book
   if start != book.title.bytes { fail Refusal.not_a_book }
-  Book.decode(@locked.read_all()) else fail Refusal.not_a_book
+  file.read_all()
+}
+
+pub fn BookFile.read(self) -> Book {
+  if @locked.contents.is_empty() { return Book() }
+  Book.decode(@locked.contents) else fail Refusal.not_a_book
 }
 
 // If this fails, the file is as it was. Only a disk that fails at the last step, and again as that
 // is taken back, leaves the new book there.
 pub fn BookFile.save(edit self, book: Book) {
   @replace_durably(book.encode()) catch e {
-    if @is_new and leads_to(@path, @locked) { io.remove(@path, durable: false) }
+    if @is_new and @locked.is_untouched(@path) { io.remove(@path, durable: false) }
     fail e
   }
 
@@ -60,13 +77,13 @@ fn BookFile.replace_durably(edit self, contents: [u8]) {
   previous = replace(edit @locked, saved)
   io.sync_parent(@path) catch e {
     // The new book has its name, but a power cut could still lose it. So put the old one back.
-    @locked = replace_locked(@path, @locked, previous.read_all())
+    @locked = replace_locked(@path, @locked, previous.contents)
     fail e
   }
 }
 
 // Takes the steps of `io.save`, which would leave the new file unlocked for a moment.
-fn replace_locked(path: Path, current: io.File, contents: [u8]) -> io.File {
+fn replace_locked(path: Path, current: Locked, contents: [u8]) -> Locked {
   name = path.name() else fail io.error(path, :invalid)
   folder = match Disk.open_to_change(:path(path)) {
     :ok(opened) => opened
@@ -74,7 +91,7 @@ fn replace_locked(path: Path, current: io.File, contents: [u8]) -> io.File {
   }
 
   draft = match Disk.draft(folder, name.bytes, :writable, none) {
-    :ok(opened) => io.File.of(opened, current.name)
+    :ok(opened) => io.File.of(opened, current.file.name)
     :failed(reason) => fail io.error(path, reason)
   }
 
@@ -83,16 +100,16 @@ fn replace_locked(path: Path, current: io.File, contents: [u8]) -> io.File {
     fail e
   }
 
-  draft
+  Locked { file: draft, contents }
 }
 
-fn publish(draft: io.File, path: Path, current: io.File, contents: [u8]) {
+fn publish(draft: io.File, path: Path, current: Locked, contents: [u8]) {
   draft.lock(wait: 0s)
   draft.add(contents)
   draft.sync()
 
-  // Whatever has taken the book's place isn't this game's to write over.
-  if not leads_to(path, current) { fail io.error(path, :changed) }
+  // Whatever has been put in the book's place isn't this game's to write over.
+  if not current.is_untouched(path) { fail io.error(path, :changed) }
   outcome = Disk.publish(draft.handle, even_if_canceled: false, stays_open: true)
   reason: system.FsError = match outcome {
     :done => return

@@ -14,6 +14,8 @@ fn folder_contents() -> List<(Text, List<u8>)> {
   io.list_names(".").map(name => (name, io.read("./{name}")))
 }
 
+fn read_once(path: Path) -> Book { BookFile.open(path).read() }
+
 fn save_once(path: Path, kept: Book) {
   var file = BookFile.open(path)
   file.save(kept)
@@ -28,7 +30,7 @@ test "a missing or empty file is a new book, and what's saved there is read next
 
 test "any other file is refused" {
   Fs.files["mine"] = each(concat(["\n"]), concat(["Dear diary,".repeat(9)]), concat([book.title]))
-  expect BookFile.open("mine").read() fails Refusal.not_a_book
+  expect read_once("mine") fails Refusal.not_a_book
 }
 
 test "a book is in use under every name, before and after a save, until it's dropped" {

@@ -1,6 +1,6 @@
 #!/bin/sh
-# Tries the practice book on a real disk: a million steps to undo, rival games, a kill and a limit
-# on the size of files.
+# Tries the practice book on a real disk: a million steps to undo, rival games, a kill, a limit on
+# the size of files, and changes to the book during a game.
 set -eu
 
 # Runs the game, which has to exit with 1, say $1 and print nothing.
@@ -71,3 +71,34 @@ cp mine before
 cmp mine before
 [ ! -e missing ]
 expect_failure "can't use" --book keys
+
+# Runs this command while a game waits. The game has to stop at the next line, and leave the book be.
+expect_kept() {
+  rm -f mine
+  : > out
+  timeout 50 "$PROGRAM" --week 7 --book mine < keys > out 2> said &
+  game=$!
+  exec 3> keys
+  until grep -q '^Mother  ' out; do kill -0 "$game"; sleep 0.1; done
+  cp out opening
+  "$@"
+  cp mine put
+  echo look >&3
+  exec 3>&-
+  status=0
+  wait "$game" || status=$?
+  [ "$status" = 1 ] || { echo "exited with $status after $*"; exit 1; }
+  grep -q "can't use" said
+  cmp out opening
+  cmp mine put
+}
+
+change_one_byte() {
+  touch -r mine dated
+  printf X | dd of=mine bs=1 seek=3 conv=notrunc 2> /dev/null
+  touch -r dated mine
+}
+
+expect_kept cp before mine
+expect_kept cp /dev/null mine
+expect_kept change_one_byte
