@@ -392,6 +392,13 @@ test "a book that can't be read or written can't be used" with scenarios {
   })
 }
 
+test "a start on a disk with no locks leaves no file behind" with scenarios {
+  with_tool(() => {
+    scenarios.main_host().edit_disk(disk => { disk.has_flock = false })
+    expect_refusal("--book mine", 1, "can't use")
+  })
+}
+
 fn wait_for_screens(player: HostProcess, count: Int) {
   scenarios.wait_for(10s, () => player.stdout().count("\nMother  ") == count)
 }
