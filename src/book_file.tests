@@ -158,3 +158,25 @@ test "a save goes ahead exactly when the file is as this game left it" (
     expect folder_contents() == found
   }
 }
+
+test "a start that fails leaves the folder as it was, whichever call on the disk fails" {
+  prepare(each(AtFirst.all))
+  before = folder_contents()
+  call = each(0..=40)
+  Fs.failing_calls = [call]
+  var expected: List<(Text, List<u8>)> = [("mine", book_with(19).encode())]
+  save_once("mine", book_with(19)) catch io.Error(_) { expected = before }
+  if call == 40 { expect not Fs.failing_calls.is_empty() }  // So no call was left out.
+  Fs.failing_calls = []
+  expect folder_contents() == expected
+}
+
+test "a start that fails leaves alone a book that another game has open, even an empty one" {
+  prepare(each(AtFirst.all))
+  var other = BookFile.open("mine")
+  Fs.failing_calls = [each(0..10)]
+  expect BookFile.open("mine") fails _
+  Fs.failing_calls = []
+  other.save(book_with(19))
+  expect folder_contents() == [("mine", book_with(19).encode())]
+}

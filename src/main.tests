@@ -490,6 +490,34 @@ test "two games that start together lose neither's best" with scenarios {
   })
 }
 
+test "a start that fails takes nothing from a game that started meanwhile" with scenarios {
+  operation = each(1..=40)
+  with_tool(() => {
+    (_, started) = sim.pause_at_file_operation(
+      operation,
+      1m,
+      () => run_command("--week 7 --book mine"),
+      _ => {
+        rival = start_command("--week 42 --afresh --book mine")
+        _ = rival.wait_for_exit(1s)
+        scenarios.main_host().edit_disk(disk => { disk.failing_calls = [0] })
+        rival
+      },
+    )
+
+    if operation == 40 { expect started is none }  // So no operation was left out.
+    player = started else return
+    scenarios.main_host().edit_disk(disk => { disk.failing_calls = [] })
+    if player.exit_code() is some(code) {
+      expect code == 1 and player.stderr().contains("in use") and player.stdout() == ""
+      return
+    }
+
+    player.type_text("{monday_way}\nquit\n")
+    expect player.wait_for_exit(10s) == 0 and practice("", ["book"]).contains("gold star")
+  })
+}
+
 test "a kill, a power cut or a failing disk leaves the old book or the new one" with scenarios {
   with_tool(() => {
     _ = practice("--week 42", [monday_way])
