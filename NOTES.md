@@ -17,10 +17,11 @@ None.
 11. With a practice book, stopping makes no difference: wherever I stop and carry on, every later reply is what it would have been. So I can't make Mother forget by quitting.
 12. A best is never lost or replaced by a worse one.
 13. A gold star is only given for a shortest quiet way out with no hint.
-14. With a practice book, no opening or reply is printed until it has been saved. A refusal or a failure leaves the file as it was, with one exception. If the disk fails at the very end of a save, and again while the old book is being put back, the game stops with `can't use` and prints nothing more, but the file has that last save.
+14. With a practice book, no opening or reply is printed until it has been saved. A refusal or a failure leaves the file as it was, and makes none where there was none, with two exceptions. If the disk fails at the very end of a save, and again while the old book is being put back, the game stops with `can't use` and prints nothing more, but the file has that last save. If it fails at a missing book's first save, and again while that's being cleared up, an empty file may stay.
 15. `back` always puts me exactly where I chalked, with the same coming notes, call and cat.
 16. Making a chalk mark moves nothing.
 17. The game never writes over what I put in its book's place while it waited for my line.
+18. A failed start never removes a file that was there before, or that another game has open.
 
 ## Other rules
 - The piece needn't be finished before you leave, even if you never get past its first bar. It goes round again after its last note, and the way out is open at any time.
@@ -53,4 +54,5 @@ None.
 - A book that's in use or damaged is reported as that, before `--week` and `--day` are compared with it.
 - A folder, a pipe or a device gets `can't use`. So does a book that's removed during a game, or replaced by `mv` even with an exact copy. Copying the same bytes into it, or changing only its date, doesn't stop the game.
 - The end of the input saves nothing, so it exits with 0 even if the book has been changed.
+- If two games start together on a missing book, one waits up to five seconds for the other to make the file or fail, and only then says `in use`.
 - A save replaces the file, so its folder has to be writable too. A symbolic link is followed, and a second hard link keeps the old book.

@@ -57,7 +57,7 @@ The book keeps your best go at each house: fewest wrong notes, then fewest hints
 | 1 | `can't use` | FILE can't be read or written, or its folder can't be written, or it was changed during the game |
 | 1 | `in use` | Another running game has it open. A killed game doesn't count |
 
-Each of these leaves FILE as it was. NOTES.md has the one exception, for a disk that fails twice running.
+Each of these leaves FILE as it was, or missing if it was missing. Only a disk that fails again while the game clears up can leave an empty FILE where there was none, or the save that failed (rule 14 in NOTES.md). A kill or a failing disk can also leave a hidden draft beside FILE, which the next save removes.
 
 If you copy over FILE, edit it, empty it or remove it while the game waits, the game stops at your next line with no reply, and FILE stays as you left it. Each save compares every byte just before it puts a new file in the old one's place. So a change can still be lost if it's made in the instant between those two steps, or by a program that opened FILE before a save and only writes to it afterward.
 

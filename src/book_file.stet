@@ -2,9 +2,12 @@
 //
 // The lock is on the file itself, so it holds however the file is named, and ends when the game
 // does. A save puts a whole new file in the old one's place, and locks it before it gets the name.
+// A missing book is made in the same way, since only the game that has a file's lock can safely
+// remove it again.
+import clock { Timer }
 import file_details
 import io
-import system { Disk }
+import system { Disk, FsError, OpenFile, Overwrite }
 import ./book { Book }
 
 pub table Refusal | message: LogLine {
@@ -32,15 +35,33 @@ pub fn BookFile.open(named: Path) -> BookFile {
   path = file_details.resolve_link(named)
   found = io.stat(path)
   if found is some(stat) and stat.kind is not :file | :folder { fail io.error(path, :not_file) }
+  if found is none and create_locked(path) is some(locked) {
+    return BookFile { path, locked, is_new: true }
+  }
 
-  file = io.open_to_write(path, durable: false)
+  BookFile { path, locked: lock_existing(path), is_new: false }
+}
+
+// Returns none if something else has just taken the name.
+fn create_locked(path: Path) -> Locked? {
+  // A draft would drop the slash, and make a file that this path doesn't lead to.
+  if path.display().ends_with("/") { fail io.error(path, :invalid) }
+  write_locked(path, [], replacing: none) catch e {
+    match e.reason {
+      :exists => none
+      :busy => fail Refusal.in_use
+      else => fail e
+    }
+  }
+}
+
+fn lock_existing(path: Path) -> Locked {
+  file = io.open_to_write(path, create: false)
   file.lock(wait: 0s) catch io.Error { reason: :busy, .. } { fail Refusal.in_use }
 
   // If the name has moved on since it was opened, another game has just saved.
   if not leads_to(path, file) { fail Refusal.in_use }
-  contents = read_contents(file)
-  is_new = found is none and contents.is_empty()
-  BookFile { path, locked: Locked { file, contents }, is_new }
+  Locked { contents: read_contents(file), file }
 }
 
 fn leads_to(path: Path, file: io.File) -> Bool {
@@ -73,29 +94,27 @@ pub fn BookFile.save(edit self, book: Book) {
 }
 
 fn BookFile.replace_durably(edit self, contents: [u8]) {
-  saved = replace_locked(@path, @locked, contents)
+  saved = write_locked(@path, contents, replacing: @locked)
   previous = replace(edit @locked, saved)
   io.sync_parent(@path) catch e {
     // The new book has its name, but a power cut could still lose it. So put the old one back.
-    @locked = replace_locked(@path, @locked, previous.contents)
+    @locked = write_locked(@path, previous.contents, replacing: @locked)
     fail e
   }
 }
 
 // Takes the steps of `io.save`, which would leave the new file unlocked for a moment.
-fn replace_locked(path: Path, current: Locked, contents: [u8]) -> Locked {
+fn write_locked(path: Path, contents: [u8], replacing: read Locked?) -> Locked {
   name = path.name() else fail io.error(path, :invalid)
   folder = match Disk.open_to_change(:path(path)) {
     :ok(opened) => opened
     :failed(reason) => fail io.error(path, reason)
   }
 
-  draft = match Disk.draft(folder, name.bytes, :writable, none) {
-    :ok(opened) => io.File.of(opened, current.file.name)
-    :failed(reason) => fail io.error(path, reason)
-  }
-
-  publish(draft, path, current, contents) catch e {
+  overwrite: Overwrite = if replacing is none { :nothing } else { :writable }
+  handle = open_draft(folder, name.bytes, overwrite) catch reason { fail io.error(path, reason) }
+  draft = io.File.of(handle, path.display())
+  publish(draft, path, contents, replacing) catch e {
     _ = Disk.unlink(draft.handle)
     fail e
   }
@@ -103,15 +122,28 @@ fn replace_locked(path: Path, current: Locked, contents: [u8]) -> Locked {
   Locked { file: draft, contents }
 }
 
-fn publish(draft: io.File, path: Path, current: Locked, contents: [u8]) {
+// A game that found the book missing keeps out other drafts while it has one, so wait for that.
+fn open_draft(folder: OpenFile, name: [u8], overwrite: Overwrite) -> OpenFile {
+  for _ in 0..100 {
+    match Disk.draft(folder, name, overwrite, none) {
+      :ok(opened) => return opened
+      :failed(:busy) => _ = Timer.sleep(50ms)
+      :failed(reason) => fail reason
+    }
+  }
+
+  fail FsError.busy
+}
+
+fn publish(draft: io.File, path: Path, contents: [u8], replacing: read Locked?) {
   draft.lock(wait: 0s)
   draft.add(contents)
   draft.sync()
 
   // Whatever has been put in the book's place isn't this game's to write over.
-  if not current.is_untouched(path) { fail io.error(path, :changed) }
+  if replacing is some(current) and not current.is_untouched(path) { fail io.error(path, :changed) }
   outcome = Disk.publish(draft.handle, even_if_canceled: false, stays_open: true)
-  reason: system.FsError = match outcome {
+  reason: FsError = match outcome {
     :done => return
     :failed(reason) => reason
     :timed_out | :canceled | :malformed => :other

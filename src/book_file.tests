@@ -168,7 +168,21 @@ test "a start that fails leaves the folder as it was, whichever call on the disk
   save_once("mine", book_with(19)) catch io.Error(_) { expected = before }
   if call == 40 { expect not Fs.failing_calls.is_empty() }  // So no call was left out.
   Fs.failing_calls = []
-  expect folder_contents() == expected
+
+  // If making a draft fails halfway, the game has no handle to remove it by. The next save does.
+  var found = folder_contents()
+  found.retain(((name, contents)) => not (name.ends_with(".saving~") and contents.is_empty()))
+  expect found == expected
+  save_once("mine", book_with(20))
+  expect io.list_names(".") == ["mine"]
+}
+
+test "a disk with no locks is left as it was, without even a draft" {
+  prepare(each(AtFirst.all))
+  before = folder_contents()
+  Fs.has_flock = false
+  expect BookFile.open("mine") fails io.Error { reason: :unsupported, .. }
+  expect folder_contents() == before
 }
 
 test "a start that fails leaves alone a book that another game has open, even an empty one" {
@@ -179,4 +193,25 @@ test "a start that fails leaves alone a book that another game has open, even an
   Fs.failing_calls = []
   other.save(book_with(19))
   expect folder_contents() == [("mine", book_with(19).encode())]
+}
+
+test "a missing book is made on a disk that has only plain renames, with or without links" {
+  Fs.supports_new_renames = false
+  Fs.supports_links = each(false, true)
+  var file = BookFile.open("mine")
+  expect BookFile.open("mine") fails Refusal.in_use
+  file.save(book_with(19))
+  expect folder_contents() == [("mine", book_with(19).encode())]
+}
+
+test "a save waits for the draft of a rival that found the book missing" {
+  var file = BookFile.open("mine")
+  Disk.draft.answer_next(:failed(:busy))
+  file.save(book_with(19))
+  expect folder_contents() == [("mine", book_with(19).encode())]
+}
+
+test "a name that ends in a slash makes no file" {
+  expect save_once("mine/", Book()) fails io.Error { .. }
+  expect folder_contents().is_empty()
 }

@@ -499,7 +499,9 @@ test "a start that fails takes nothing from a game that started meanwhile" with 
       () => run_command("--week 7 --book mine"),
       _ => {
         rival = start_command("--week 42 --afresh --book mine")
-        _ = rival.wait_for_exit(1s)
+
+        // This ends between two of a waiting rival's tries, so it's the first game that fails.
+        _ = rival.wait_for_exit(125ms)
         scenarios.main_host().edit_disk(disk => { disk.failing_calls = [0] })
         rival
       },

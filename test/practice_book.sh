@@ -51,6 +51,15 @@ done
 kill "$watcher"
 wait "$watcher" || true
 
+# Of four games that start together on a missing book, each either plays or gives way.
+for _ in $(seq 1 100); do
+  for _ in 1 2 3 4; do "$PROGRAM" --book new < /dev/null > /dev/null 2>> refusals & done
+  wait
+  [ -s new ]
+  rm new
+done
+if grep -v 'in use' refusals; then exit 1; fi
+
 mkfifo keys screen
 "$PROGRAM" --book link < keys > screen &
 game=$!
