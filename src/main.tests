@@ -308,6 +308,27 @@ test "a book keeps my place and my bests from one start to the next" with scenar
   })
 }
 
+test "a game that carries on opens with four lines, and then the screen" with scenarios {
+  (options, lines, heading) = each(
+    ("--week 42", "s\nstool\ns", `MONDAY: "Lightly Row"`),
+    (
+      "--week 42 --day wednesday",
+      "enseeneseseeenseersneeneswneesssswwwwwwsw",
+      `WEDNESDAY: "Ode to Joy"`,
+    ),
+  )
+  with_tool(() => {
+    left = practice(options, [lines]).split_text("\n\n").last() else panic("there's no reply")
+    expect practice("", []) == """
+      THE FLOORBOARDS KNOW THE TUNE (week 42)
+
+      {heading}
+      You find your place in the practice book.
+      {screen_of(left)}
+      """
+  })
+}
+
 test "a book keeps my chalk mark until the week is dropped" with scenarios {
   with_tool(() => {
     marked = replies("--week 42", ["eenee"])[1]
