@@ -378,3 +378,31 @@ test "a resumed game opens with that day's news, and the map as it was left" {
     "calling.\nYou find your place in the practice book.\n{game.type("look")}"
   )
 }
+
+// What an opening says above the map has to agree with the screen below it.
+fn check_opening(opening: [Text]) {
+  (words, some(shown)) = opening.join("\n").cut_text(" ┌") else panic("there's no map")
+  for place in ["upstairs", "on the stairs", "outside the door"] {
+    if words.lower_ascii().contains(place) { expect shown.contains(place) }
+  }
+
+  if words.contains("Czerny") or words.contains(" cat") { expect shown.contains("&  the cat") }
+}
+
+test "no opening misplaces Mother or the cat" (week: Week, day: Day, turns: [Turn; 10]) {
+  set_time_limit(120s)  // Each run builds a house or more.
+  var game = Game(week, day, Bests())
+  check_opening(game.opening())
+  for turn in turns {
+    _ = game.respond(game.command_for(turn))
+    if game.is_over { return }
+    check_opening(game.reopening())
+    expect game.reopening().join("\n") == """
+      THE FLOORBOARDS KNOW THE TUNE (week {week})
+
+      {game.day.name.upper_ascii()}: "{game.day.title}"
+      You find your place in the practice book.
+      {game.type("look")}
+      """
+  }
+}
