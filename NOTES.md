@@ -22,6 +22,7 @@ None.
 16. Making a chalk mark moves nothing.
 17. The game never writes over what I put in its book's place while it waited for my line.
 18. A failed start never removes a file that was there before, or that another game has open.
+19. No opening puts Mother or the cat anywhere but where they are.
 
 ## Other rules
 - The piece needn't be finished before you leave, even if you never get past its first bar. It goes round again after its last note, and the way out is open at any time.

@@ -38,7 +38,7 @@ Before you try a turning, type `chalk` to mark the place where you are. It repla
 ## The practice book
 Without `--book FILE`, nothing is saved or scored. With it, the game is saved before the opening and each reply are printed, so you can stop however you like. A missing or empty FILE is a new book.
 
-- If the book has an unfinished week, you carry on just where you were, with your chalk mark, and Mother remembers everything. `--week` may then name only that week, and `--day` only the day that you began on or are on now.
+- If the book has an unfinished week, you carry on just where you were, with your chalk mark, and Mother remembers everything. The opening then has only the title, the day's heading and "You find your place in the practice book." above the screen. `--week` may then name only that week, and `--day` only the day that you began on or are on now.
 - `--afresh` drops the unfinished week, and keeps your bests. After Saturday's report, the next start begins a week as usual.
 
 Each way out gets a score:
@@ -107,6 +107,7 @@ These are proved of every house and hint that you're given, but only because the
 - That the builder always does return a house, and that no week's maps have changed: all 4,995 houses.
 - The text of the Coming, Again and Call lines: at every note of the five pieces, with every timing of the call and the cat, against a version that's worked out from the score alone.
 - The map, that a player who reads only the screen can tell what a step will do, that the reason for a shout names the note that was missed, and that nothing said puts Mother in the wrong place: examples, generated games and a few whole weeks.
+- That no opening puts Mother or the cat in the wrong place: generated games.
 - That each plan is read as it's drawn, that each piece is longer, and that each day adds an oddity: all five days. That a quiet way out can't avoid the new oddity: two weeks.
 - That the Mother line, the way out and the report agree with the shouts that a player has counted: generated weeks, with up to seven wrong notes a day.
 - That the file is left whole by a kill, a power cut or a failing disk, and as it was by a refusal or a failure, and that two games can't share it: simulated at each file operation, and examples on a real disk. That damage is noticed: every cut and every change of one byte in one book.

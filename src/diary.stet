@@ -1,6 +1,9 @@
 // The words that belong to one day or another, and the report at the end of the week.
 import ./days { Day }
 
+pub fn heading(day: Day) -> Text { "{day.name.upper_ascii()}: \"{day.title}\"" }
+
+// This is only true before the day's first step.
 pub fn morning(day: Day) -> Text {
   news = match day {
     :monday => """
@@ -27,7 +30,7 @@ pub fn morning(day: Day) -> Text {
       """
   }
 
-  "{day.name.upper_ascii()}: \"{day.title}\"\n{news}"
+  "{heading(day)}\n{news}"
 }
 
 // Describes each room after the music room, in the order of the plan's floor marks.

@@ -369,13 +369,13 @@ test "a bookmark is refused if its chalk mark is through a wall, or past an unhe
   expect Game.resume(Bookmark { ..bookmark, chalk_mark }, Bests()) is none
 }
 
-test "a resumed game opens with that day's news, and the map as it was left" {
+test "a resumed game opens with that day's heading, and the map as it was left" {
   var game = Game(42, :monday, Bests())
   for line in [mauds_way, "sn"] { _ = game.type(line) }
   opening = stopped(game).reopening().join("\n")
   expect opening.contains("(week 42)") and opening.contains("\nTUESDAY: ")
   expect opening.ends_with(
-    "calling.\nYou find your place in the practice book.\n{game.type("look")}"
+    "\"London Bridge\"\nYou find your place in the practice book.\n{game.type("look")}"
   )
 }
 

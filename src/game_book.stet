@@ -58,9 +58,9 @@ pub fn Game.resume(bookmark: Bookmark, take bests: Bests) -> Game? {
   }
 }
 
-// The opening of a game that has been resumed.
+// The opening of a game that has been resumed. Only the screen says where anyone is.
 pub fn Game.reopening(self) -> List<Text> {
   claim ends_with(result, @view())
 
-  story.welcome(@week) + [diary.morning(@day), story.found_place] + @view()
+  [story.title(@week), "", diary.heading(@day), story.found_place] + @view()
 }

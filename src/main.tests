@@ -261,7 +261,7 @@ test "a book keeps my place and my bests from one start to the next" with scenar
     expect first.contains("\n\nNothing in the book yet.\n ┌") and not first.contains(found_place)
 
     second = practice("", ["undo 2 steps.", "eesseesnenesneee", "book", "sn"])
-    expect second.contains("anywhere.{found_place}") and second.contains("* on step 2 from here")
+    expect second.contains("Row\"{found_place}") and second.contains("* on step 2 from here")
     expect second.contains("\n\nMother: \"You always did have trouble with that bar.\"\n")
     expect second.contains("a thing.\nToday: 19 steps (Maud 19), 0 wrong notes, 1 hint\n\nTUESDAY")
     expect second.contains("\n\nWeek 42 Monday: 19 steps (Maud 19), 0 wrong notes, 1 hint\n ┌")
@@ -350,7 +350,7 @@ test "an unfinished week may be named, with its first day or today, and no other
   with_tool(() => {
     _ = practice("--week 42", [monday_way, tuesday_way])
     for options in ["--week 42", "--day monday", "--day wednesday", "--week 42 --day monday"] {
-      expect practice(options, []).contains("anything goes.{found_place}")
+      expect practice(options, []).contains("WEDNESDAY: \"Ode to Joy\"{found_place}")
     }
 
     for options in [
@@ -364,7 +364,7 @@ test "an unfinished week may be named, with its first day or today, and no other
 
     _ = practice("--week 42 --day friday --afresh", [])
     expect_refusal("--day monday --book mine", 2, "unfinished")
-    expect practice("", []).contains("that way.{found_place}")
+    expect practice("", []).contains("FRIDAY: \"Brahms's Lullaby\"{found_place}")
   })
 }
 

@@ -3,9 +3,12 @@ import ./attempt { Hint }
 import ./house { Tile }
 import ./music { Piece, Place }
 
+pub fn title(week: Int) -> Text { "THE FLOORBOARDS KNOW THE TUNE (week {week})" }
+
+// This is only true before the week's first step.
 pub fn welcome(week: Int) -> List<Text> {
   [
-    "THE FLOORBOARDS KNOW THE TUNE (week {week})",
+    title(week),
     "",
     "Your friends are under the window. Your mother is upstairs, and will notice the",
     "moment the piano stops. But every floorboard in this house creaks a note, so",
