@@ -120,6 +120,20 @@ test "so can a hint to undo more than a thousand steps" with scenarios {
   })
 }
 
+test "a hint's steps can be typed back with their full stop" with scenarios {
+  with_tool(() => {
+    said = replies("--week 42", ["hint", "e e n e.", ".", "e..", "e.e", "stool.", " East E . "])
+    plain = replies("--week 42", ["eene", "ee"])
+    expect said[1].contains("I always went e e n e.") and said[2] == plain[1]
+    for reply in said[3..7] {
+      expect reply
+        == "Step with n, e, s or w, or type help. Nothing has moved.\n{screen_of(said[2])}"
+    }
+
+    expect said[7] == plain[2]
+  })
+}
+
 test "undo takes any number from 1 up, and replies as that many letters u do" with scenarios {
   with_tool(() => {
     lines: List<Str> = [
