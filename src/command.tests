@@ -84,3 +84,10 @@ test "a hint to undo reads back as that many steps, however many" (count: Count)
   expect parse(advice.cut('.').0) == :undo(count)
   expect parse(advice.cut('"').0) == :undo(count)
 }
+
+test "a hint's steps read back as she gives them" (first: Move, rest: List<Move>) {
+  moves = [first] + rest
+  hint = story.hint(:steps(moves))
+  (_, some(advice)) = hint.cut_text("I always went ") else panic("there's no advice")
+  expect parse(advice.cut('"').0) == :walk(moves)
+}
