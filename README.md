@@ -24,7 +24,7 @@ This is Monday of week 42:
     Call    * on step 7 from here, then every 7 steps
     Mother  upstairs, suspecting nothing
 
-Step with `n`, `e`, `s` and `w`, as many to a line as you like. Here `ee` plays G and E. There's no second E nearby, so `nee` goes back to the start of the bar, and plays G E E.
+Step with `n`, `e`, `s` and `w`, as many to a line as you like. Here `ee` plays G and E. There's no second E nearby, so `nee` goes back to the start of the bar, and plays G E E. A line of steps may end in one full stop, so Maud's hint can be typed as she gives it.
 
 - Each step has to land on the first note of **Coming**, or on the first note of **Again**. If they're the same, put `r` before the step to go back.
 - On a step marked `*`, your friends are calling. It can be anything, and the tune waits.

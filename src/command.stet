@@ -47,10 +47,11 @@ fn parse_undo(typed: Str) -> Size? {
   if count > 0 { count } else { none }
 }
 
-// One slip spoils the whole line, so that a typing mistake never moves anyone.
+// One slip spoils the whole line, so that a typing mistake never moves anyone. It may end in a full
+// stop, as Maud's hint does.
 fn parse_moves(typed: Str) -> List<Move>? {
   var moves = List<Move>(), intent = Intent.carry_on
-  for letter in typed.words().map(word => abbreviated(word)).join("").chars {
+  for letter in typed.trim_suffix(".").words().map(word => abbreviated(word)).join("").chars {
     if letter == 'r' and intent is :carry_on {
       intent = :go_back
       continue
@@ -61,7 +62,7 @@ fn parse_moves(typed: Str) -> List<Move>? {
     intent = :carry_on
   }
 
-  if intent is :carry_on { moves } else { none }
+  if intent is :carry_on and not moves.is_empty() { moves } else { none }
 }
 
 fn abbreviated(word: Str) -> Text {

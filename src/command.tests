@@ -40,9 +40,20 @@ test "chalk and back have to be alone on their line" {
 }
 
 test "any other letter spoils a line of steps, wherever it comes" {
-  slip = each("abcdfghijklmopqtuvxyz0.-".char_list())
+  slip = each("abcdfghijklmopqtuvxyz0-".char_list())
   expect parse(each("{slip}ee", "e{slip}e", "ee{slip}", "e {slip}")) == :unknown
 }
+
+test "a line of steps may end in one full stop, with or without spaces around it" {
+  steps = each("e", "nre", "North r EAST")
+  expect parse("{steps}{each(".", " .", ". ", "  .  ")}") == parse(steps)
+}
+
+test "any other full stop spoils a line" {
+  expect parse(each(".", " . ", "e..", "e. .", ".ee", "e.e", "e. e", "r.", "er.")) == :unknown
+}
+
+expect ["stool.", "hint.", "l.", "q.", "u."].all(line => parse(line) == :unknown)
 
 expect "abcdfgijkmoptvxyz".chars.all(letter => parse("{letter}") == :unknown)
 
@@ -68,7 +79,7 @@ test "undo takes nothing else" {
   expect parse("undo {rest}") == :unknown
 }
 
-test "only one full stop is allowed, and only at the end of undo with a number" {
+test "undo takes only one full stop, at the end, and only with a number" {
   expect parse(each("undo.", "undo .", "undo 0.", "undo 2..", "undo 2. steps", "uu.")) == :unknown
 }
 
