@@ -255,6 +255,43 @@ test "getting out rubs out the chalk mark, and so does being caught" with scenar
   })
 }
 
+test "the shout and the hint send me to my chalk mark when that will do" with scenarios {
+  with_tool(() => {
+    said = replies("--week 42 --day friday", ["eneeess", "chalk", "e", "hint", "back", "hint"])
+    expect said[3].contains(
+      "stairs.\nThere's no quiet way on from here. Type back to return to your chalk mark.\n ┌"
+    )
+    expect said[4].starts_with(
+      "Great-Aunt Maud's portrait murmurs: \"Hopeless from there. Back to your chalk.\"\n ┌"
+    )
+    expect said[6].contains("I always went s e e n.")
+  })
+}
+
+test "so does a dead end, until the mark is hopeless too" with scenarios {
+  with_tool(() => {
+    lines: List<Str> = [
+      "eeneess", "chalk", "s", "look", "undo", "chalk", "hint", "stool", "eeneesss",
+    ]
+    said = replies("--week 42", lines)
+    for reply in said[3..6] {
+      expect reply.ends_with("\nEvery step from here would give you away. Try back.")
+    }
+
+    expect said[3].contains("Type back to return")
+    expect said[5].starts_with("There's no more to take back. Type stool to begin again")
+    for at in [6, 7, 9] { expect said[at].ends_with("Try stool.") }
+    expect said[7].contains("Back to the stool.") and said[9].contains("here. Type stool to begin")
+  })
+}
+
+test "advice to undo stays, even with a good chalk mark" with scenarios {
+  with_tool(() => {
+    said = replies("--week 42 --day tuesday", ["se", "chalk", "w", "hint"])
+    expect said[3].ends_with("Try undo.") and said[4].contains("Undo 1 step.")
+  })
+}
+
 // The shortest quiet ways out of three of week 42's houses.
 const monday_way = "eeneesseesnenesneee"
 const tuesday_way = "seeneeeeesnneeeesssseswwwsswwnwnwswwwwww"
