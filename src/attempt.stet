@@ -215,6 +215,7 @@ pub fn Attempt.hint(self) -> Hint {
   }
 
   claim if result is :stool and @past.size > 0 { not can_escape(@house, @past[0]) }
+  claim if result is :stool { not can_escape_from_mark(self) }
 
   if solver.way_out(@house, @state) is some(moves) {
     return :steps(moves.first_items(steps_in_hint))
@@ -233,6 +234,13 @@ pub fn Attempt.has_quiet_way(self) -> Bool {
 
 pub spec fn can_escape(house: House, from: State) -> Bool {
   any moves: List<Move> { route.escapes(house, from, moves) }
+}
+
+// There's a chalk mark, and a quiet way out from where its moves lead.
+pub spec fn can_escape_from_mark(attempt: Attempt) -> Bool {
+  attempt.chalk_mark is some(moves)
+    and route.traced(attempt.house, moves) is some(trace)
+    and can_escape(attempt.house, trace.state)
 }
 
 pub spec fn is_shortest_way(house: House, from: State, moves: [Move]) -> Bool {

@@ -281,21 +281,23 @@ fn screens_behind(take game: Game) -> List<Screen> {
 
 type Try = chalk | back | undo | stool | slip | stray(Way) | follow_hints(u8)
 
+fn Try.lines(self) -> List<Text> {
+  match self {
+    :chalk => ["chalk"]
+    :back => ["back"]
+    :undo => ["undo 2"]
+    :stool => ["stool"]
+    :slip => ["nesw", "swne"]
+    :stray(way) => [way.name]
+    :follow_hints(count) => List.filled(count % 16, Text("hint"))
+  }
+}
+
 test "back shows what chalk did, until I'm out or caught" (week: Week, day: Day, tries: [Try; 16]) {
   set_time_limit(120s)  // Each hint searches the house.
   var game = Game(week, day), chalked: List<Screen>? = none, shouts = 0
   for tried in tries {
-    lines: List<Text> = match tried {
-      :chalk => ["chalk"]
-      :back => ["back"]
-      :undo => ["undo 2"]
-      :stool => ["stool"]
-      :slip => ["nesw", "swne"]
-      :stray(way) => [way.name]
-      :follow_hints(count) => List.filled(count % 16, Text("hint"))
-    }
-
-    for line in lines {
+    for line in tried.lines() {
       before = screens_behind(game)
       var reply = game.type(line)
       if reply.cut_text("I always went ").1 is some(route) { reply = game.type(route.cut('.').0) }
@@ -312,5 +314,32 @@ test "back shows what chalk did, until I'm out or caught" (week: Week, day: Day,
       if line is "chalk" | "back" { expect screens_behind(game) == (chalked else before) }
       expect reply.lines().has("Mother  {mother_after(shouts)}")
     }
+  }
+}
+
+// Asks Maud from the chalk mark, to find out where this reply should send the player.
+fn check_retreat(take game: Game, reply: Str) {
+  names_stool =
+    ["here. Type stool", "Back to the stool", "Try stool"].any(words => reply.contains(words))
+  names_mark = ["Type back", "Back to your chalk", "Try back"].any(words => reply.contains(words))
+  if not names_stool and not names_mark { return }
+
+  mark_will_do =
+    game.type("back").starts_with("You tiptoe") and game.type("hint").contains("I always went ")
+  expect names_mark == mark_will_do and names_stool != mark_will_do
+}
+
+test "I'm sent to my chalk mark, and not the stool, exactly when it has a quiet way out" (
+  week: Week,
+  day: Day,
+  tries: [Try; 16],
+) {
+  set_time_limit(120s)  // Each hint searches the house.
+  var game = Game(week, day)
+  for line in tries.flat_map(tried => tried.lines()) {
+    reply = game.type(line)
+    check_retreat(game, reply)
+    if reply.cut_text("I always went ").1 is some(route) { _ = game.type(route.cut('"').0) }
+    if game.is_over { return }
   }
 }
