@@ -23,6 +23,7 @@ None.
 17. The game never writes over what I put in its book's place while it waited for my line.
 18. A failed start never removes a file that was there before, or that another game has open.
 19. No opening puts Mother or the cat anywhere but where they are.
+20. Whenever I'm advised to go back to my chalk mark, there's a quiet way out from it.
 
 ## Other rules
 - The piece needn't be finished before you leave, even if you never get past its first bar. It goes round again after its last note, and the way out is open at any time.
@@ -42,7 +43,7 @@ None.
 - `undo`, `stool` and `back` put back the calls and the cat, but never Mother. They bring no remarks, the household's remarks carry on in their turn, and no room is described twice in a day.
 - `undo` stops at a wrong note or a `stool`. After `back`, it takes back the steps that it could have when the chalk mark was made, whatever has happened since.
 - Only the way out or being caught rubs out a chalk mark. A practice book keeps it with the unfinished week, so `--afresh` drops it with that week. A book from before there was chalk opens with no mark.
-- A chalk mark changes no hint or warning: Maud and "There's no quiet way on" never suggest `back`.
+- A chalk mark with a quiet way out is advised in place of the stool, even if the way from the stool is shorter. Advice to undo still comes first, and "There's no more to take back" always names the stool.
 - `chalk` and `back` have to be alone on their line. Capitals, and spaces around the word, don't matter.
 - Being caught starts the same house again, and it takes three more wrong notes to bring Mother in again. For the rest of that day, whenever she's upstairs, it's "with her door open". Next morning she suspects nothing.
 - The line at the way out and Saturday's report both count all of the day's wrong notes. Hints, undos and `back` don't count against you there.

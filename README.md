@@ -33,7 +33,7 @@ Step with `n`, `e`, `s` and `w`, as many to a line as you like. Here `ee` plays 
 
 The other commands are `undo`, `stool`, `chalk`, `back`, `hint`, `book`, `look`, `help` and `quit`. `undo 3` takes back three steps, as do `undo 3 steps` and `uuu`. It may end in a full stop, as Maud's hint does.
 
-Before you try a turning, type `chalk` to mark the place where you are. It replaces any earlier mark, and isn't drawn on the map. `back` returns you there as often as you like, even after `undo`, `stool` or a wrong note. The tune, the calls, the cat and what you can undo are as they were when you chalked, but Mother stays where she is and forgets nothing. The mark is rubbed out when you get out of the house, or are caught.
+Before you try a turning, type `chalk` to mark the place where you are. It replaces any earlier mark, and isn't drawn on the map. `back` returns you there as often as you like, even after `undo`, `stool` or a wrong note. The tune, the calls, the cat and what you can undo are as they were when you chalked, but Mother stays where she is and forgets nothing. The mark is rubbed out when you get out of the house, or are caught. If there's a quiet way out from your mark, Maud and the warnings of a dead end send you there in place of the stool.
 
 ## The practice book
 Without `--book FILE`, nothing is saved or scored. With it, the game is saved before the opening and each reply are printed, so you can stop however you like. A missing or empty FILE is a new book.
@@ -94,7 +94,7 @@ None of these proofs reaches the file itself: writing it, reading it and locking
 The search and the houses:
 - The search finds a quiet way out whenever there is one, and it's a shortest one. So a hint gives steps exactly when there's still a quiet way out.
 - If a hint says to undo some steps, undoing them leaves you at a place with a quiet way out, and one step fewer wouldn't do. That its words can be typed back as that number is only tested.
-- A hint sends you to the stool only if undoing all that you can wouldn't help. It takes no account of your chalk mark, so `back` still might.
+- A hint sends you to the stool or your chalk mark only if undoing all that you can wouldn't help.
 - The builder changes nothing in a day's planned house but the notes of its boards. Calls come every 7 steps, or every 9 from Thursday.
 
 ### Checked at run time

@@ -12,9 +12,9 @@ pub type Attempt {
   pub readonly house: House,
   pub readonly state: State,
   pub readonly wrong_notes: Int = 0,
-  pub readonly past: List<State> = [],          // What can be undone, oldest first.
-  pub readonly moves: List<Move> = [],          // The steps from the stool to here, wrong ones too.
-  pub readonly chalk_mark: List<Move>? = none,  // The steps from the stool to the mark.
+  pub readonly past: List<State> = [],  // What can be undone, oldest first.
+  pub readonly moves: List<Move> = [],  // The steps from the stool to here, wrong ones too.
+  pub readonly chalk_mark: ChalkMark? = none,
 }
   claim @house.piece.has_place(@state.place)
   claim every state in @past { @house.piece.has_place(state.place) }
@@ -27,8 +27,16 @@ pub type Attempt {
     and trace.state == @state
     and trace.past == @past
     and trace.wrong_notes <= @wrong_notes
-  // The chalk mark's moves can always be made again.
-  claim if @chalk_mark is some(moves) { can_retrace(@house, moves, @wrong_notes) }
+  // The chalk mark's moves can always be made again, and lead to its state.
+  claim if @chalk_mark is some(mark) {
+    can_retrace(@house, mark.moves, @wrong_notes)
+      and route.traced(@house, mark.moves)?.state == mark.state
+  }
+
+pub data ChalkMark {
+  moves: List<Move>,  // The steps from the stool to the mark.
+  state: State,       // Where they lead, so that advice needn't walk them again.
+}
 
 spec fn can_retrace(house: House, moves: [Move], wrong_notes: Int) -> Bool {
   route.traced(house, moves) is some(trace) and trace.wrong_notes <= wrong_notes
@@ -141,7 +149,7 @@ pub fn Attempt.return_to_stool(edit self) {
 pub fn Attempt.chalk(edit self) {
   claim is_unmoved(old self, self) and is_chalked_at(self, old self)
 
-  @chalk_mark = @moves
+  @chalk_mark = ChalkMark { moves: @moves, state: @state }
 }
 
 // Nothing has changed, unless it's the chalk mark.
@@ -158,17 +166,17 @@ pub spec fn is_same_place(one: Attempt, other: Attempt) -> Bool {
 
 // The chalk mark is the one that the pupil would have made when things stood as in `then`.
 pub spec fn is_chalked_at(now: Attempt, then: Attempt) -> Bool {
-  now.house == then.house and now.chalk_mark == then.moves
+  now.house == then.house and now.chalk_mark?.moves == then.moves
 }
 
 // Puts the mark where these moves lead from the stool. Returns false if this attempt couldn't have
 // made them.
 pub fn Attempt.restore_chalk_mark(edit self, moves: [Move]) -> Bool {
   claim result == (@wrong_notes < patience and can_retrace(@house, moves, @wrong_notes))
-  claim is_unmoved(old self, self) and if result { @chalk_mark == moves }
+  claim is_unmoved(old self, self) and if result { @chalk_mark?.moves == moves }
 
-  if Attempt.retrace(@house, moves, @wrong_notes) is none { return false }
-  @chalk_mark = moves
+  there = Attempt.retrace(@house, moves, @wrong_notes) else return false
+  @chalk_mark = ChalkMark { moves, state: there.state }
   true
 }
 
@@ -178,21 +186,32 @@ pub fn Attempt.return_to_chalk_mark(edit self) -> Bool {
   require not @is_caught()
   claim @house == old @house and @wrong_notes == old @wrong_notes and @chalk_mark == old @chalk_mark
   claim result == (@chalk_mark is not none)
-  claim if result { @chalk_mark == @moves } else { identical(self, old self) }
+  claim if result { @chalk_mark?.moves == @moves } else { identical(self, old self) }
   claim every then: Attempt {
     if is_chalked_at(old self, then) { is_same_place(then, self) }
   }
 
-  moves = @chalk_mark else return false
-  there = Attempt.retrace(@house, moves, @wrong_notes) else panic("those moves were made before")
-  self = Attempt { ..there, chalk_mark: moves }
+  mark = @chalk_mark else return false
+  there =
+    Attempt.retrace(@house, mark.moves, @wrong_notes) else panic("those moves were made before")
+  self = Attempt { ..there, chalk_mark: mark }
   true
+}
+
+// Where to send a pupil who can't go on, and whom undoing wouldn't help.
+pub type Retreat = stool | back
+
+pub fn Attempt.retreat(self) -> Retreat {
+  claim (result is :back) == can_escape_from_mark(self)
+
+  mark = @chalk_mark else return :stool
+  if solver.way_out(@house, mark.state) is none { :stool } else { :back }
 }
 
 pub type Hint =
   | steps(List<Move>)  // These begin a shortest quiet way out.
   | undo(Int)          // There was still a quiet way this many steps ago.
-  | stool
+  | hopeless(Retreat)
 
 const steps_in_hint = 4
 
@@ -214,8 +233,8 @@ pub fn Attempt.hint(self) -> Hint {
     not can_escape(@house, @past[@past.size - count + 1])
   }
 
-  claim if result is :stool and @past.size > 0 { not can_escape(@house, @past[0]) }
-  claim if result is :stool { not can_escape_from_mark(self) }
+  claim if result is :hopeless(_) and @past.size > 0 { not can_escape(@house, @past[0]) }
+  claim if result is :hopeless(retreat) { (retreat is :back) == can_escape_from_mark(self) }
 
   if solver.way_out(@house, @state) is some(moves) {
     return :steps(moves.first_items(steps_in_hint))
@@ -223,7 +242,7 @@ pub fn Attempt.hint(self) -> Hint {
 
   // The past is a chain of quiet steps, so the states that have a way out all come first.
   hopeful = @past.partition_point(state => solver.way_out(@house, state) is not none)
-  if hopeful == 0 { :stool } else { :undo(@past.size - hopeful + 1) }
+  if hopeful == 0 { :hopeless(@retreat()) } else { :undo(@past.size - hopeful + 1) }
 }
 
 pub fn Attempt.has_quiet_way(self) -> Bool {
@@ -238,8 +257,8 @@ pub spec fn can_escape(house: House, from: State) -> Bool {
 
 // There's a chalk mark, and a quiet way out from where its moves lead.
 pub spec fn can_escape_from_mark(attempt: Attempt) -> Bool {
-  attempt.chalk_mark is some(moves)
-    and route.traced(attempt.house, moves) is some(trace)
+  attempt.chalk_mark is some(mark)
+    and route.traced(attempt.house, mark.moves) is some(trace)
     and can_escape(attempt.house, trace.state)
 }
 

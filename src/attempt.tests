@@ -36,7 +36,7 @@ test "a hint leads on, or back out of a dead end, or back to the stool" {
   expect attempt.is_cornered() and attempt.hint() == :undo(4)
 
   expect attempt.step(east) == :wrong
-  expect attempt.hint() == :stool
+  expect attempt.hint() == :hopeless(:stool)
 }
 
 test "moves are only retraced if they can be made, with no more wrong notes than Mother heard" {

@@ -74,7 +74,7 @@ fn Game.view(self) -> List<Text> {
   var lines = screen.draw(@attempt.house, @attempt.state)
   lines.push(story.mother_line(@attempt.wrong_notes, @wrong_notes_today))
   if @attempt.is_cornered() {
-    lines.push(story.cornered(can_undo: not @attempt.past.is_empty()))
+    lines.push(story.cornered(can_undo: not @attempt.past.is_empty(), retreat: @attempt.retreat()))
   }
 
   lines
@@ -107,7 +107,7 @@ pub fn Game.respond(edit self, command: Command) -> List<Text> {
 
   // After a shout that doesn't bring her in, the line above the map says if there's no way on.
   claim if @wrong_notes_today > old @wrong_notes_today {
-    is_just_above(story.no_quiet_way, @view(), result) == is_stranded(@attempt)
+    is_just_above(story.no_quiet_way(@attempt.retreat()), @view(), result) == is_stranded(@attempt)
   }
 
   // Going back moves the pupil, the calls and the cat. It never moves Mother or mends the report.
@@ -265,7 +265,7 @@ fn Game.walk(edit self, moves: [Move]) -> List<Text> {
   claim @is_over or ends_with(result, @view())
   claim if @marks != old @marks { result.has(diary.escape(old @day, old @wrong_notes_today)) }
   claim if @wrong_notes_today > old @wrong_notes_today {
-    is_just_above(story.no_quiet_way, @view(), result) == is_stranded(@attempt)
+    is_just_above(story.no_quiet_way(@attempt.retreat()), @view(), result) == is_stranded(@attempt)
   }
 
   spec whole = route.walked(@attempt.house, @attempt.state, moves)
@@ -329,7 +329,7 @@ fn Game.after_wrong_note(edit self, before: State) -> List<Text> {
   if @attempt.is_caught() {
     @attempt = Attempt(@attempt.house)
   } else if not @attempt.has_quiet_way() {
-    lines.push(story.no_quiet_way)
+    lines.push(story.no_quiet_way(@attempt.retreat()))
   }
 
   lines + @view()

@@ -140,7 +140,8 @@ test "stool goes back to the piano, and is advised at a dead end with nothing to
 test "a hopeless slip is pointed out in that reply only, even though some step is safe" {
   var game = corridor("GCDB", "CD")
   reply = game.type("e")
-  expect reply.lines()[2] == story.no_quiet_way and not reply.contains("Every step from here")
+  expect reply.lines()[2] == story.no_quiet_way(:stool)
+    and not reply.contains("Every step from here")
   expect not game.type(each("look", "hint", "e", "n", "undo", "xyzzy")).contains("no quiet way")
 }
 

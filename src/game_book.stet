@@ -17,7 +17,7 @@ fn Game.bookmark(self) -> Bookmark? {
     rooms_seen: @rooms_seen,
     marks: @marks,
     household: @household,
-    chalk_mark: @attempt.chalk_mark,
+    chalk_mark: @attempt.chalk_mark?.moves,
   }
 }
 

@@ -380,6 +380,13 @@ test "a game that carries on opens with four lines, and then the screen" with sc
   })
 }
 
+test "a game that carries on at a dead end still sends me to my chalk mark" with scenarios {
+  with_tool(() => {
+    _ = practice("--week 42", ["eeneess", "chalk", "s"])
+    expect practice("", []).ends_with("Try back.\n")
+  })
+}
+
 test "a book keeps my chalk mark until the week is dropped" with scenarios {
   with_tool(() => {
     marked = replies("--week 42", ["eenee"])[1]
