@@ -95,6 +95,7 @@ The search and the houses:
 - The search finds a quiet way out whenever there is one, and it's a shortest one. So a hint gives steps exactly when there's still a quiet way out.
 - If a hint says to undo some steps, undoing them leaves you at a place with a quiet way out, and one step fewer wouldn't do. That its words can be typed back as that number is only tested.
 - A hint sends you to the stool or your chalk mark only if undoing all that you can wouldn't help.
+- Such a hint, and "There's no quiet way on from here…", choose your chalk mark exactly when there's a quiet way out from it. So does the warning that no step is safe, if there's nothing to undo. `back` then leaves you at a place with a quiet way out. That the first two put their choice into the right words is only tested.
 - The builder changes nothing in a day's planned house but the notes of its boards. Calls come every 7 steps, or every 9 from Thursday.
 
 ### Checked at run time
@@ -113,7 +114,7 @@ These are proved of every house and hint that you're given, but only because the
 - That the file is left whole by a kill, a power cut or a failing disk, and as it was by a refusal or a failure, and that two games can't share it: simulated at each file operation, and examples on a real disk. That damage is noticed: every cut and every change of one byte in one book.
 - That what's put in the book's place isn't written over: generated changes that keep the file's date, and examples on a real disk.
 - That a book from before there was chalk still opens: one example.
-- What `chalk` and `back` say: examples. That the screen after `back` is the one that you chalked at: generated games too.
+- What `chalk` and `back` say: examples. That the screen after `back` is the one that you chalked at, and that the words of each hint and warning send you there just when they should: generated games too.
 - That a book with a million steps to undo opens quickly, and that `back` to a mark that far is quick: test/practice_book.sh. slow/full_book.sh, which the gate doesn't run, does the same for a book of all 4,995 houses.
 - That the cat's music lasts five steps: examples.
 - Reading commands and options, printing the replies, the words of the Mother line, the shouts, hints and report, and the story: examples.

@@ -1,7 +1,7 @@
 // A week of piano practice: takes a typed line, and returns the lines to print.
 part game_book
 
-import ./attempt { Attempt }
+import ./attempt { Attempt, Retreat }
 import ./book { Book, Bookmark }
 import ./builder { Week }
 import ./command { Command }
@@ -71,6 +71,12 @@ fn Game.view(self) -> List<Text> {
   // Once Mother has heard a wrong note, she doesn't forget it that day.
   claim if @wrong_notes_today > 0 { result[drawn.size] != "Mother  upstairs, suspecting nothing" }
 
+  // A dead end only sends the pupil to a chalk mark that has a quiet way out.
+  claim if @attempt.is_cornered() {
+    (result[drawn.size + 1] == "Every step from here would give you away. Try back.")
+      == (@attempt.past.is_empty() and attempt.can_escape_from_mark(@attempt))
+  }
+
   var lines = screen.draw(@attempt.house, @attempt.state)
   lines.push(story.mother_line(@attempt.wrong_notes, @wrong_notes_today))
   if @attempt.is_cornered() {
@@ -106,8 +112,12 @@ pub fn Game.respond(edit self, command: Command) -> List<Text> {
   }
 
   // After a shout that doesn't bring her in, the line above the map says if there's no way on.
+  // It names the chalk mark if that has one, and otherwise the stool.
   claim if @wrong_notes_today > old @wrong_notes_today {
-    is_just_above(story.no_quiet_way(@attempt.retreat()), @view(), result) == is_stranded(@attempt)
+    every retreat: Retreat {
+      is_just_above(story.no_quiet_way(retreat), @view(), result)
+        == (is_stranded(@attempt) and (retreat is :back) == attempt.can_escape_from_mark(@attempt))
+    }
   }
 
   // Going back moves the pupil, the calls and the cat. It never moves Mother or mends the report.
@@ -144,6 +154,11 @@ pub fn Game.respond(edit self, command: Command) -> List<Text> {
     if command is :undo(count) and advice == :undo(count) {
       attempt.can_escape(@attempt.house, @attempt.state)
     }
+  }
+
+  // So does `back`, whenever it's advised.
+  claim if command is :back and attempt.can_escape_from_mark(old @attempt) {
+    attempt.can_escape(@attempt.house, @attempt.state)
   }
 
   match command {
@@ -265,7 +280,10 @@ fn Game.walk(edit self, moves: [Move]) -> List<Text> {
   claim @is_over or ends_with(result, @view())
   claim if @marks != old @marks { result.has(diary.escape(old @day, old @wrong_notes_today)) }
   claim if @wrong_notes_today > old @wrong_notes_today {
-    is_just_above(story.no_quiet_way(@attempt.retreat()), @view(), result) == is_stranded(@attempt)
+    every retreat: Retreat {
+      is_just_above(story.no_quiet_way(retreat), @view(), result)
+        == (is_stranded(@attempt) and (retreat is :back) == attempt.can_escape_from_mark(@attempt))
+    }
   }
 
   spec whole = route.walked(@attempt.house, @attempt.state, moves)
