@@ -113,9 +113,11 @@ These are proved of every house and hint that you're given, but only because the
 - That the Mother line, the way out and the report agree with the shouts that a player has counted: generated weeks, with up to seven wrong notes a day.
 - That the file is left whole by a kill, a power cut or a failing disk, and as it was by a refusal or a failure, and that two games can't share it: simulated at each file operation, and examples on a real disk. That damage is noticed: every cut and every change of one byte in one book.
 - That what's put in the book's place isn't written over: generated changes that keep the file's date, and examples on a real disk.
+- That a failed start leaves no book where there was none, and removes nobody else's: simulated with a failure at each file operation, and on a disk with no locks.
 - That a book from before there was chalk still opens: one example.
 - What `chalk` and `back` say: examples. That the screen after `back` is the one that you chalked at, and that the words of each hint and warning send you there just when they should: generated games too.
 - That a book with a million steps to undo opens quickly, and that `back` to a mark that far is quick: test/practice_book.sh. slow/full_book.sh, which the gate doesn't run, does the same for a book of all 4,995 houses.
+- That a hint's steps can be typed back as they're given: generated hints.
 - That the cat's music lasts five steps: examples.
 - Reading commands and options, printing the replies, the words of the Mother line, the shouts, hints and report, and the story: examples.
 
