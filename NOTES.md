@@ -9,7 +9,7 @@ None.
 3. Any other note that Mother hears brings "From the top!" and brings her nearer.
 4. My friends call at regular intervals. A call drowns out exactly one step, whatever I step on.
 5. The coming notes and the next call are always shown, and what's shown is true.
-6. Nothing moves until I do: a line that isn't understood, a question or a bump into a wall moves nothing. Only a hint costs anything, and only in the practice book's score.
+6. Nothing moves until I do: a line that isn't understood, a question, a chalk mark or a bump into a wall moves nothing. Only a hint costs anything, and only in the practice book's score.
 7. Each weekday's piece is longer than the last, and its house is stranger.
 8. After a shout, I'm told that there's no quiet way on exactly when there's none.
 9. Once Mother has heard a wrong note, nothing that day says that she suspects nothing, and the number at the way out is the one in Saturday's report.
@@ -17,13 +17,11 @@ None.
 11. With a practice book, stopping makes no difference: wherever I stop and carry on, every later reply is what it would have been. So I can't make Mother forget by quitting.
 12. A best is never lost or replaced by a worse one.
 13. A gold star is only given for a shortest quiet way out with no hint.
-14. With a practice book, no opening or reply is printed until it has been saved. A refusal or a failure leaves the file as it was, and makes none where there was none, with two exceptions. If the disk fails at the very end of a save, and again while the old book is being put back, the game stops with `can't use` and prints nothing more, but the file has that last save. If it fails at a missing book's first save, and again while that's being cleared up, an empty file may stay.
+14. With a practice book, no opening or reply is printed until it has been saved. A refusal or a failure leaves the file as it was. It makes none where there was none, and removes none that was there before or that another game has open. There are two exceptions. If the disk fails at the very end of a save, and again while the old book is being put back, the game stops with `can't use` and prints nothing more, but the file has that last save. If it fails at a missing book's first save, and again while that's being cleared up, an empty file may stay.
 15. `back` always puts me exactly where I chalked, with the same coming notes, call and cat.
-16. Making a chalk mark moves nothing.
-17. The game never writes over what I put in its book's place while it waited for my line.
-18. A failed start never removes a file that was there before, or that another game has open.
-19. No opening puts Mother or the cat anywhere but where they are.
-20. Whenever I'm advised to go back to my chalk mark, there's a quiet way out from it.
+16. The game never writes over what I put in its book's place while it waited for my line.
+17. Nothing that's said puts Mother anywhere but where the Mother line has her, and no opening puts the cat anywhere but where he is.
+18. Whenever I'm advised to go back to my chalk mark, there's a quiet way out from it.
 
 ## Other rules
 - The piece needn't be finished before you leave, even if you never get past its first bar. It goes round again after its last note, and the way out is open at any time.
@@ -34,7 +32,6 @@ None.
 - A bar that's just been finished is still the one that you go back to, until the next bar has begun.
 - A note that's both the next one and the first of the bar carries on, unless the step has an `r`. An `r` never makes a right note wrong. On a loose board, it applies to the first of the two notes.
 - The reason for a shout names the note that was missed, even if it was a loose board's second.
-- Nothing that's said puts Mother anywhere but where the Mother line has her.
 - The step through the way out makes no sound, and is always safe.
 - Calls come every 7 steps, or every 9 from Thursday. Wrong notes and the cat don't shift them, so a call during the cat's music is wasted.
 - The step that shoves the cat is safe too. The cat then goes for good, and leaves the rug that it sat on.
