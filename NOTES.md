@@ -46,11 +46,13 @@ None.
 - The line at the way out and Saturday's report both count all of the day's wrong notes. Hints, undos and `back` don't count against you there.
 - No house can be left quietly without going back over a bar, or in fewer steps than its piece has notes.
 - Without `--book`, nothing is saved or scored. The end of the input ends the game, as `quit` does, and neither finishes the week.
-- A week is unfinished from its opening until Saturday's report, even if no step has been taken.
+- A week is unfinished from its opening until Saturday's report, even if no step has been taken. So a start that only looks at `book` begins a week too.
+- If the game is killed between saving Friday's way out and printing it, Saturday's report is never shown. The bests are kept.
 - In an unfinished week, `--day` may name the day that it began on or today, but not a day between.
 - `--afresh` forgets the hints and wrong notes of the week that it drops, so a way out that was learned from Maud can earn a gold star on a later go.
 - A score's steps run from the stool through the way out. Wrong ones count. Bumps, undone steps, and those before the last `stool` or catch don't. After `back`, a score counts the steps that led to the chalk mark and those since, so a turning that came to nothing costs no steps. A score's wrong notes and hints are all of that day's, whatever Maud answered.
 - A book that's in use or damaged is reported as that, before `--week` and `--day` are compared with it.
+- A build from before there was chalk refuses today's books as damaged, and leaves them alone.
 - A folder, a pipe or a device gets `can't use`. So does a book that's removed during a game, or replaced by `mv` even with an exact copy. Copying the same bytes into it, or changing only its date, doesn't stop the game.
 - The end of the input saves nothing, so it exits with 0 even if the book has been changed.
 - If two games start together on a missing book, one waits up to five seconds for the other to make the file or fail, and only then says `in use`.
