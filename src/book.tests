@@ -18,6 +18,24 @@ test "a book reads back as it was written" {
   expect Book.decode(book.encode()) == book
 }
 
+// Returns the file that has these bytes after its title.
+fn file_of(hex: Str) -> List<u8> {
+  concat([title, codec.from_hex(hex.replace("\n", "")) else panic("that isn't hex")])
+}
+
+// Players have books like this one, so renaming a field mustn't change it.
+const used_book_as_saved = """
+  c4ca5aca82e2df1ff98a3407c3339b43b96f9e71f4a898acb2c55fe1e5f6a3020718a97ec05d23c0
+  c6aac06f72c0c6aac06f72c0c6aa01182aa3020718a97ec05d23c0c6aac06f72c0c6aac06f72c0c6
+  aa600101c0387ba102f4a8b2c500c0c35b81706766c0705601c0583701c04e850181f3dc6262182a
+  c0c35b841827767c019df4a813001300
+  """
+
+test "a book is written and read as it has been since there was chalk" {
+  expect used_book().encode() == file_of(used_book_as_saved)
+  expect Book.decode(file_of(used_book_as_saved)) == used_book()
+}
+
 // What came after the title when the game, before it had chalk, saved the same lines as used_book.
 const book_before_chalk = """
   c3635d8e82e2df1ff9893407c3339b439e71f4a898acb2c55fe1e5f6a3020718a97ec05d23c0c6aa
@@ -26,10 +44,9 @@ const book_before_chalk = """
   """
 
 test "a book from before there was chalk opens as it was, with no chalk mark" {
-  rest = codec.from_hex(book_before_chalk.replace("\n", "")) else panic("that isn't hex")
   var expected = used_book()
   if edit expected.bookmark is some(bookmark) { bookmark.chalk_mark = none }
-  expect Book.decode(concat([title, rest])) == expected
+  expect Book.decode(file_of(book_before_chalk)) == expected
 }
 
 test "a book that's cut short anywhere, or has something after it, is refused" {

@@ -605,3 +605,84 @@ test "a kill, a power cut or a failing disk leaves the old book or the new one" 
     scenarios.check_all_or_nothing("--week 7 --afresh --book mine")
   })
 }
+
+test "the short names of commands work, and so do directions in words" with scenarios {
+  with_tool(() => {
+    short = run_command("--week 999", input: "?\nSouth east\nu\nl\nq\nhelp\n")
+    expect short == run_command("--week 999", input: "help\nse\nundo\nlook\nquit\n")
+    expect short.exit_code == 0 and short.stdout.count("\nn e s w   step north") == 1
+    expect short.stdout.count("* on step 6 from here") == 2
+    expect short.stdout.ends_with("wonders what's wrong.\n")
+  })
+}
+
+test "a loose board can be wrong on its first note or on its second" with scenarios {
+  with_tool(() => {
+    lines: List<Str> = ["eseneseeeenene", "stool", "eseneseeeeneeserseeeneeeseneesseswsw"]
+    said = replies("--week 42 --day thursday", lines)
+    expect said[1].contains("\nThe loose board clatters D D, with the tune at F.\n{hopeless}")
+    expect said[1].contains("The long gallery.") and not said[3].contains("The long gallery.")
+    expect said[3].contains("""
+      The spinet room. There's a tide mark, and a small crab.
+      The loose board clatters F F, with the tune at F and then E.
+      "From the top! I shan't tell you again." More footsteps, right to the bottom.
+      There's no quiet way on from here. Type stool to begin again from the piano.
+      """)
+    expect said[3].contains("\nComing  * | C C G G | A A G | F * F E E | D D C | G G * F F | E\n")
+  })
+}
+
+test "a long line of steps keeps its remarks when it ends in a bump" with scenarios {
+  with_tool(() => {
+    reply = replies("--week 42 --day wednesday", ["enseeneseseeeeeesensesswwrswwwe"])[1]
+    expect reply.starts_with("""
+      Mother: "That's it, dear. Slowly, and get it right."
+      Under the window: "ARE YOU COMING OR WHAT?"
+      The dining room, where the hall was. The table is laid for last Sunday.
+      Mother: "Lovely, dear. Such a woody tone."
+      The chapel. You didn't know that you had a chapel.
+      Something is in the way. You stop short, without a sound.
+       ┌
+      """)
+    expect reply.contains("&  the cat") and reply.ends_with("suspecting nothing")
+  })
+}
+
+test "an empty file is a new book, and a week's bests outlast its report" with scenarios {
+  with_tool(() => {
+    write_file("mine", "")
+    friday = practice("--week 999 --day friday", [
+      "eneseneseeneennnnnwwwwnwswswsswnwsssessseeneseeeeeeeeeseneeeewnenenwwwnwwwwwswnn",
+      "look",
+    ])
+    expect friday.ends_with("""
+      Today: 78 steps (Maud 78), 0 wrong notes, 0 hints, gold star
+
+      SATURDAY: Miss Pym's report
+        Brahms's Lullaby   flawless
+      "Your mother tells me it was perfect. Odd, since you can't find middle C."
+      She watches you cross the room, and hums along. She grew up in this house.
+
+      """)
+
+    again = practice("--week 999", [
+      "sesneeeesensnneeeee",
+      "hint",
+      "enrewrssereeeeeeeesesssswwwwwwwwnwnswww",
+      "book",
+    ])
+    expect again.contains("I always went e n re w.") and again.contains("""
+      Week 999 Monday: 19 steps (Maud 19), 0 wrong notes, 0 hints, gold star
+      Week 999 Tuesday: 36 steps (Maud 36), 0 wrong notes, 1 hint
+      Week 999 Friday: 78 steps (Maud 78), 0 wrong notes, 0 hints, gold star
+      """)
+    expect_refusal("--day tuesday --book mine", 2, "unfinished")
+  })
+}
+
+test "naming a week doesn't excuse a missing --book or a missing folder" with scenarios {
+  with_tool(() => {
+    expect_refusal("--week 42 --afresh", 2, "--afresh needs --book")
+    expect_refusal("--week 42 --book nowhere/mine", 1, "can't use")
+  })
+}
