@@ -21,14 +21,6 @@ fn Game.bookmark(self) -> Bookmark? {
   }
 }
 
-// The pupil is in today's house and hasn't just been caught, and Friday isn't on the report yet.
-spec fn is_in_play(game: Game) -> Bool {
-  game.attempt.house == builder.build(game.week, game.day)
-    and game.attempt.wrong_notes < attempt.patience
-    and game.marks.last()?.day != Day.friday
-    and not game.is_over
-}
-
 // A game that's stopped, by `quit` or otherwise, comes back just as it was. `found` is any book
 // that's equal to the one that was saved, as one that's read back from its bytes is.
 pub proof fn stopping_makes_no_difference(game: Game, has_quit: Bool, found: Book) {

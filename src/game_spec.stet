@@ -1,0 +1,106 @@
+// The terms that the game's claims are written in. None of this is built into the game.
+part of game
+
+// The pupil is in today's house and hasn't just been caught, and Friday isn't on the report yet.
+spec fn is_in_play(game: Game) -> Bool {
+  game.attempt.house == builder.build(game.week, game.day)
+    and game.attempt.wrong_notes < attempt.patience
+    and game.marks.last()?.day != Day.friday
+    and not game.is_over
+}
+
+// The pupil is at the stool of today's house, with a clean record for the day.
+spec fn is_morning(game: Game) -> Bool {
+  game.attempt.house == builder.build(game.week, game.day)
+    and is_fresh(game.attempt)
+    and game.wrong_notes_today == 0
+    and game.hints_today == 0
+}
+
+spec fn is_fresh(attempt: Attempt) -> Bool {
+  attempt.state == walk.start(attempt.house)
+    and attempt.wrong_notes == 0
+    and attempt.past.is_empty()
+    and attempt.chalk_mark is none
+}
+
+spec fn keeps_bests(before: Bests?, after: Bests?) -> Bool {
+  earlier = before else return after is none
+  after is some(later) and score.keeps(earlier, later)
+}
+
+// Mother, the house, the chalk mark, the day and the report are all as they were.
+spec fn only_pupil_moved(before: Game, after: Game) -> Bool {
+  identical(after, Game { ..before, attempt: after.attempt })
+    and after.attempt.house == before.attempt.house
+    and after.attempt.wrong_notes == before.attempt.wrong_notes
+    and after.attempt.chalk_mark == before.attempt.chalk_mark
+}
+
+// The last `count` steps have been taken back, or as many of them as could be.
+spec fn is_undone(before: Attempt, after: Attempt, count: Int) -> Bool {
+  kept = max(before.past.size - max(count, 0), 0)
+  after.past == before.past[..kept] and after.state == (before.past.get(kept) else before.state)
+}
+
+// All that a line of steps does to the game, apart from what has been said.
+spec fn has_walked(before: Game, after: Game, moves: [Move]) -> Bool {
+  line = route.walked(before.attempt.house, before.attempt.state, moves)
+  if line.trail.is_empty() { return identical(after, before) }
+  match line.ending {
+    :indoors | :blocked => is_same_day(before, after)
+      and after.attempt.state == line.state
+      and after.attempt.past == before.attempt.past + line.trail
+      and after.attempt.wrong_notes == before.attempt.wrong_notes
+      and after.attempt.chalk_mark == before.attempt.chalk_mark
+      and after.wrong_notes_today == before.wrong_notes_today
+    :wrong => is_same_day(before, after)
+      and after.wrong_notes_today == before.wrong_notes_today + 1
+      and if before.attempt.wrong_notes == 2 {
+        is_fresh(after.attempt)
+      } else {
+        after.attempt.state == line.state
+          and after.attempt.past.is_empty()
+          and after.attempt.wrong_notes == before.attempt.wrong_notes + 1
+          and after.attempt.chalk_mark == before.attempt.chalk_mark
+      }
+    :outside => is_day_done(before, after)
+  }
+}
+
+spec fn is_same_day(before: Game, after: Game) -> Bool {
+  after.week == before.week
+    and after.day == before.day
+    and after.attempt.house == before.attempt.house
+    and after.marks == before.marks
+    and after.hints_today == before.hints_today
+    and identical(after.bests, before.bests)
+    and after.is_over == before.is_over
+}
+
+// The day's wrong notes are on the report, and it's the next morning or the end of the week.
+spec fn is_day_done(before: Game, after: Game) -> Bool {
+  mark = Mark { day: before.day, wrong_notes: before.wrong_notes_today }
+  if after.week != before.week or after.marks != before.marks + [mark] { return false }
+  if before.day is :friday { return after.is_over }
+  Int(after.day) == Int(before.day) + 1 and is_morning(after) and after.is_over == before.is_over
+}
+
+// The last step led outside. If the day has had no wrong note, the moves were a quiet way out.
+spec fn has_got_out(game: Game) -> Bool {
+  game.wrong_notes_today != 0
+    or route.escapes(game.attempt.house, walk.start(game.attempt.house), game.attempt.moves)
+}
+
+// Mother has come down, and there's no getting out from here without another wrong note.
+spec fn is_stranded(now: Attempt) -> Bool {
+  now.wrong_notes > 0 and not attempt.can_escape(now.house, now.state)
+}
+
+spec fn ends_with(lines: [Text], last: [Text]) -> Bool {
+  last.size <= lines.size and lines[lines.size - last.size..] == last
+}
+
+spec fn is_just_above(line: Str, last: [Text], lines: [Text]) -> Bool {
+  last.size < lines.size and lines[lines.size - last.size - 1] == line
+}
