@@ -68,79 +68,16 @@ fn Game.view(self) -> List<Text> {
 }
 
 pub fn Game.respond(edit self, command: Command) -> List<Text> {
-  // While the game goes on, every reply ends by showing how things now stand.
-  claim @is_over or ends_with(result, @view())
+  claim has_obeyed(old self, self, command)
+  claim keeps_bests(old @bests, @bests) and keeps_chalk_mark(old self, self, command)
 
-  // So it can be stopped and resumed after any reply.
+  // The game can be stopped and resumed after any reply.
   claim if is_in_play(old self) and not @is_over { is_in_play(self) }
 
-  // Nothing moves until the pupil does.
-  claim if command is :look | :book | :help | :unknown { identical(self, old self) }
-  claim if command is :hint {
-    @hints_today == old @hints_today + 1
-      and identical(self, Game { ..old self, hints_today: @hints_today })
-  }
-
-  claim if command is :walk(moves) { has_walked(old self, self, moves) }
-  claim if command is :quit { identical(self, Game { ..old self, is_over: true }) }
-
-  // A best is never lost, or replaced by a worse one.
-  claim keeps_bests(old @bests, @bests)
-
-  // The number at the way out is the one that goes on Saturday's report.
-  claim every mark in @marks[(old @marks).size..] {
-    result.has(diary.escape(mark.day, mark.wrong_notes))
-  }
-
-  // After a shout that doesn't bring her in, the line above the map says if there's no way on.
-  // It names the chalk mark if that has one, and otherwise the stool.
-  claim if @wrong_notes_today > old @wrong_notes_today {
-    every retreat: Retreat {
-      is_just_above(story.no_quiet_way(retreat), @view(), result)
-        == (is_stranded(@attempt) and (retreat is :back) == attempt.can_escape_from_mark(@attempt))
-    }
-  }
-
-  // Going back moves the pupil, the calls and the cat. It never moves Mother or mends the report.
-  claim if command is :undo(_) | :stool | :back { only_pupil_moved(old self, self) }
-  claim if command is :undo(count) { is_undone(old @attempt, @attempt, count) }
-  claim if command is :stool {
-    @attempt.state == walk.start(@attempt.house) and @attempt.past.is_empty()
-  }
-
-  // Making a chalk mark moves nothing.
-  claim if command is :chalk {
-    identical(self, Game { ..old self, attempt: @attempt })
-      and attempt.is_unmoved(old @attempt, @attempt)
-      and attempt.is_chalked_at(@attempt, old @attempt)
-  }
-
-  // `back` puts the pupil exactly where they chalked, and with no mark it moves nothing.
-  claim every then: Attempt {
-    if command is :back and attempt.is_chalked_at(old @attempt, then) {
-      attempt.is_same_place(then, @attempt)
-    }
-  }
-
-  claim if command is :back and old @attempt.chalk_mark is none { identical(self, old self) }
-
-  // A chalk mark is never lost, except to a new one, the way out or Mother coming in.
-  claim @attempt.chalk_mark == old @attempt.chalk_mark
-    or command is :chalk
-    or @marks != old @marks
-    or (@wrong_notes_today > old @wrong_notes_today and old @attempt.wrong_notes == 2)
-
-  // Undoing as far as Maud says leads to a place with a quiet way out.
-  claim if (old @attempt).hint() returns advice {
-    if command is :undo(count) and advice == :undo(count) {
-      attempt.can_escape(@attempt.house, @attempt.state)
-    }
-  }
-
-  // So does `back`, whenever it's advised.
-  claim if command is :back and attempt.can_escape_from_mark(old @attempt) {
-    attempt.can_escape(@attempt.house, @attempt.state)
-  }
+  // The reply tells the truth about the screen, the way out and a shout.
+  claim @is_over or ends_with(result, @view())
+  claim gives_reported_count(old self, self, result)
+  claim if has_shouted(old self, self) { warns_if_stranded(@attempt, result, @view()) }
 
   match command {
     :walk(moves) => @walk(moves)

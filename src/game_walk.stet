@@ -6,12 +6,7 @@ fn Game.walk(edit self, moves: [Move]) -> List<Text> {
   claim has_walked(old self, self, moves) and keeps_bests(old @bests, @bests)
   claim @is_over or ends_with(result, @view())
   claim if @marks != old @marks { result.has(diary.escape(old @day, old @wrong_notes_today)) }
-  claim if @wrong_notes_today > old @wrong_notes_today {
-    every retreat: Retreat {
-      is_just_above(story.no_quiet_way(retreat), @view(), result)
-        == (is_stranded(@attempt) and (retreat is :back) == attempt.can_escape_from_mark(@attempt))
-    }
-  }
+  claim if has_shouted(old self, self) { warns_if_stranded(@attempt, result, @view()) }
 
   spec whole = route.walked(@attempt.house, @attempt.state, moves)
   var lines = List<Text>(), raised = Set<Topic>()
