@@ -11,14 +11,14 @@ pub const patience = 3
 pub type Attempt {
   pub readonly house: House,
   pub readonly state: State,
-  pub readonly wrong_notes: Int = 0,
-  pub readonly past: List<State> = [],  // What can be undone, oldest first.
-  pub readonly moves: List<Move> = [],  // The steps from the stool to here, wrong ones too.
+  pub readonly mother_nearness: Int = 0,  // She starts upstairs, and each wrong note adds one.
+  pub readonly past: List<State> = [],    // What can be undone, oldest first.
+  pub readonly moves: List<Move> = [],    // The steps from the stool to here, wrong ones too.
   pub readonly chalk_mark: ChalkMark? = none,
 }
   claim @house.piece.has_place(@state.place)
   claim every state in @past { @house.piece.has_place(state.place) }
-  claim 0 <= @wrong_notes <= patience
+  claim 0 <= @mother_nearness <= patience
   // The next call is never more than one interval away.
   claim @state.steps_to_call <= @house.call_interval
   claim every state in @past { state.steps_to_call <= @house.call_interval }
@@ -26,10 +26,10 @@ pub type Attempt {
   claim route.traced(@house, @moves) is some(trace)
     and trace.state == @state
     and trace.past == @past
-    and trace.wrong_notes <= @wrong_notes
+    and trace.wrong_steps <= @mother_nearness
   // The chalk mark's moves can always be made again, and lead to its state.
   claim if @chalk_mark is some(mark) {
-    can_retrace(@house, mark.moves, @wrong_notes)
+    can_retrace(@house, mark.moves, @mother_nearness)
       and route.traced(@house, mark.moves)?.state == mark.state
   }
 
@@ -38,12 +38,12 @@ pub data ChalkMark {
   state: State,       // Where they lead, so that advice needn't walk them again.
 }
 
-spec fn can_retrace(house: House, moves: [Move], wrong_notes: Int) -> Bool {
-  route.traced(house, moves) is some(trace) and trace.wrong_notes <= wrong_notes
+spec fn can_retrace(house: House, moves: [Move], mother_nearness: Int) -> Bool {
+  route.traced(house, moves) is some(trace) and trace.wrong_steps <= mother_nearness
 }
 
 pub fn Attempt.new(take house: House) -> Attempt {
-  claim result.wrong_notes == 0 and result.state.place == music.top
+  claim result.mother_nearness == 0 and result.state.place == music.top
   claim result.house == old house
     and result.state == walk.start(old house)
     and result.past.is_empty()
@@ -54,38 +54,38 @@ pub fn Attempt.new(take house: House) -> Attempt {
 }
 
 // Walks an attempt's moves again from the stool, which also brings back what can be undone.
-// `wrong_notes` includes any from before the last `stool`. Returns none if no attempt that's still
-// going on could have got there.
-pub fn Attempt.retrace(take house: House, moves: [Move], wrong_notes: Int) -> Attempt? {
+// `mother_nearness` also counts wrong notes from before the last `stool`. Returns none if no
+// attempt that's still going on could have got there.
+pub fn Attempt.retrace(take house: House, moves: [Move], mother_nearness: Int) -> Attempt? {
   claim (result is not none)
-    == (wrong_notes < patience and can_retrace(old house, moves, wrong_notes))
+    == (mother_nearness < patience and can_retrace(old house, moves, mother_nearness))
   claim if result is some(attempt) {
     attempt.house == old house
       and attempt.moves == moves
-      and attempt.wrong_notes == wrong_notes
+      and attempt.mother_nearness == mother_nearness
       and attempt.chalk_mark is none
   }
 
-  if not 0 <= wrong_notes < patience { return none }
+  if not 0 <= mother_nearness < patience { return none }
   var attempt = Attempt(house)
   for done, move in moves {
     invariant attempt.house == old house and attempt.moves == moves[..done]
-    invariant route.traced(attempt.house, attempt.moves)?.wrong_notes == attempt.wrong_notes
-    invariant attempt.wrong_notes <= wrong_notes and attempt.chalk_mark is none
+    invariant route.traced(attempt.house, attempt.moves)?.wrong_steps == attempt.mother_nearness
+    invariant attempt.mother_nearness <= mother_nearness and attempt.chalk_mark is none
 
     proof route.traces_part(attempt.house, moves, done + 1)
     _ = try attempt.step(move)
-    if attempt.wrong_notes > wrong_notes { return none }
+    if attempt.mother_nearness > mother_nearness { return none }
   }
 
-  attempt.wrong_notes = wrong_notes
+  attempt.mother_nearness = mother_nearness
   attempt
 }
 
 pub fn Attempt.is_caught(self) -> Bool {
-  claim result == (@wrong_notes >= 3)
+  claim result == (@mother_nearness >= 3)
 
-  @wrong_notes == patience
+  @mother_nearness == patience
 }
 
 // Returns none if something is in the way.
@@ -96,12 +96,12 @@ pub fn Attempt.step(edit self, move: Move) -> Outcome? {
     none => result is none and identical(self, old self)
   }
 
-  claim @wrong_notes == old @wrong_notes + (if result is some(:wrong) { 1 } else { 0 })
+  claim @mother_nearness == old @mother_nearness + (if result is some(:wrong) { 1 } else { 0 })
   claim @house == old @house and @chalk_mark == old @chalk_mark
   claim @moves == if result is none { old @moves } else { old @moves + [move] }
 
   // If Mother has heard nothing, the moves that end outside are a quiet way out from the stool.
-  claim if result is some(:outside) and @wrong_notes == 0 {
+  claim if result is some(:outside) and @mother_nearness == 0 {
     route.escapes(@house, walk.start(@house), @moves)
   }
 
@@ -113,7 +113,7 @@ pub fn Attempt.step(edit self, move: Move) -> Outcome? {
   proof route.leads_on(@house, @moves, [move])
   taken = try walk.step(@house, @state, move)
   if taken.outcome is :wrong {
-    @wrong_notes += 1
+    @mother_nearness += 1
     @past.clear()  // Mother can't be made to unhear it.
   } else {
     @past.push(@state)
@@ -126,7 +126,9 @@ pub fn Attempt.step(edit self, move: Move) -> Outcome? {
 
 // Takes back the last step. Returns false if there's none since the start or the last wrong note.
 pub fn Attempt.undo(edit self) -> Bool {
-  claim @wrong_notes == old @wrong_notes and @house == old @house and @chalk_mark == old @chalk_mark
+  claim @mother_nearness == old @mother_nearness
+    and @house == old @house
+    and @chalk_mark == old @chalk_mark
   claim result == not (old @past).is_empty()
   claim if result { @past + [@state] == old @past } else { identical(self, old self) }
   claim if result { @moves == (old @moves)[..old @moves.size - 1] }
@@ -139,7 +141,7 @@ pub fn Attempt.undo(edit self) -> Bool {
 // Puts everything back as it was at the start, except Mother.
 pub fn Attempt.return_to_stool(edit self) {
   claim @state == walk.start(old @house) and @house == old @house and @chalk_mark == old @chalk_mark
-  claim @wrong_notes == old @wrong_notes and @past.is_empty() and @moves.is_empty()
+  claim @mother_nearness == old @mother_nearness and @past.is_empty() and @moves.is_empty()
 
   @past.clear()
   @moves.clear()
@@ -155,7 +157,7 @@ pub fn Attempt.chalk(edit self) {
 // Nothing has changed, unless it's the chalk mark.
 pub spec fn is_unmoved(before: Attempt, after: Attempt) -> Bool {
   after.house == before.house
-    and after.wrong_notes == before.wrong_notes
+    and after.mother_nearness == before.mother_nearness
     and is_same_place(before, after)
 }
 
@@ -172,10 +174,10 @@ pub spec fn is_chalked_at(now: Attempt, then: Attempt) -> Bool {
 // Puts the mark where these moves lead from the stool. Returns false if this attempt couldn't have
 // made them.
 pub fn Attempt.restore_chalk_mark(edit self, moves: [Move]) -> Bool {
-  claim result == (@wrong_notes < patience and can_retrace(@house, moves, @wrong_notes))
+  claim result == (@mother_nearness < patience and can_retrace(@house, moves, @mother_nearness))
   claim is_unmoved(old self, self) and if result { @chalk_mark?.moves == moves }
 
-  there = Attempt.retrace(@house, moves, @wrong_notes) else return false
+  there = Attempt.retrace(@house, moves, @mother_nearness) else return false
   @chalk_mark = ChalkMark { moves, state: there.state }
   true
 }
@@ -184,7 +186,9 @@ pub fn Attempt.restore_chalk_mark(edit self, moves: [Move]) -> Bool {
 // there's no mark.
 pub fn Attempt.return_to_chalk_mark(edit self) -> Bool {
   require not @is_caught()
-  claim @house == old @house and @wrong_notes == old @wrong_notes and @chalk_mark == old @chalk_mark
+  claim @house == old @house
+    and @mother_nearness == old @mother_nearness
+    and @chalk_mark == old @chalk_mark
   claim result == (@chalk_mark is not none)
   claim if result { @chalk_mark?.moves == @moves } else { identical(self, old self) }
   claim every then: Attempt {
@@ -193,7 +197,7 @@ pub fn Attempt.return_to_chalk_mark(edit self) -> Bool {
 
   mark = @chalk_mark else return false
   there =
-    Attempt.retrace(@house, mark.moves, @wrong_notes) else panic("those moves were made before")
+    Attempt.retrace(@house, mark.moves, @mother_nearness) else panic("those moves were made before")
   self = Attempt { ..there, chalk_mark: mark }
   true
 }

@@ -5,7 +5,7 @@ const east = Move { direction: :east }
 test "the third wrong note brings Mother, however many right ones come between" {
   var attempt = Attempt(House("P\nAGCGCG", Piece("CD"), 9))
   for _ in 0..4 { _ = attempt.step(east) }
-  expect attempt.wrong_notes == 2 and not attempt.is_caught()
+  expect attempt.mother_nearness == 2 and not attempt.is_caught()
   expect attempt.step(east) == :wrong
   expect attempt.is_caught()
 }
@@ -24,7 +24,7 @@ test "a wrong note can't be undone, or forgotten at the stool" {
   for _ in 0..2 { _ = attempt.step(east) }
   expect not attempt.undo()
   attempt.return_to_stool()
-  expect attempt.wrong_notes == 1 and attempt.state.spot == attempt.house.stool
+  expect attempt.mother_nearness == 1 and attempt.state.spot == attempt.house.stool
 }
 
 test "a hint leads on, or back out of a dead end, or back to the stool" {

@@ -23,7 +23,7 @@ pub data Bookmark {
   week: Week,
   day: Day,
   moves: List<Move>,
-  wrong_notes: Int,  // Those since Mother last came in.
+  mother_nearness: Int,
   wrong_notes_today: Int,
   hints_today: Int,
   rooms_seen: Set<Int>,
@@ -31,6 +31,9 @@ pub data Bookmark {
   household: Household,
   chalk_mark: List<Move>? = none,
 }
+
+// Players' books already have these fields, under the names in quotes.
+pub Bookmark is Bytes { mother_nearness as "wrong_notes" }
 
 // Whether these options may be given while this week is unfinished.
 pub fn Bookmark.agrees_with(self, week: Week?, day: Day?) -> Bool {

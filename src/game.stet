@@ -27,7 +27,7 @@ pub type Game {
   bests: Bests? = none,  // Without a practice book this is none, and nothing is scored.
   pub readonly is_over: Bool = false,
 }
-  claim @attempt.wrong_notes <= @wrong_notes_today
+  claim @attempt.mother_nearness <= @wrong_notes_today
 
 pub fn Game.new(week: Week, day: Day, take bests: Bests? = none) -> Game {
   claim result.week == week and result.day == day and result.marks.is_empty() and not result.is_over
@@ -46,7 +46,9 @@ fn Game.day_opening(self) -> List<Text> { [diary.morning(@day)] + @view() }
 
 fn Game.view(self) -> List<Text> {
   spec drawn = screen.draw(@attempt.house, @attempt.state)
-  claim (drawn + [story.mother_line(@attempt.wrong_notes, @wrong_notes_today)]).is_prefix_of(result)
+  claim (drawn + [story.mother_line(@attempt.mother_nearness, @wrong_notes_today)]).is_prefix_of(
+    result
+  )
   claim result.size == drawn.size + (if @attempt.is_cornered() { 2 } else { 1 })
 
   // Once Mother has heard a wrong note, she doesn't forget it that day.
@@ -59,7 +61,7 @@ fn Game.view(self) -> List<Text> {
   }
 
   var lines = screen.draw(@attempt.house, @attempt.state)
-  lines.push(story.mother_line(@attempt.wrong_notes, @wrong_notes_today))
+  lines.push(story.mother_line(@attempt.mother_nearness, @wrong_notes_today))
   if @attempt.is_cornered() {
     lines.push(story.cornered(can_undo: not @attempt.past.is_empty(), retreat: @attempt.retreat()))
   }

@@ -120,7 +120,7 @@ test "undo and stool leave Mother where she is, and the wrong note on the report
   _ = game.type("e")
   _ = game.type("ee")
   expect game.type(each("undo", "uuuu", "stool")).contains("Mother  on the stairs")
-  expect game.attempt.wrong_notes == 1 and game.wrong_notes_today == 1
+  expect game.attempt.mother_nearness == 1 and game.wrong_notes_today == 1
 }
 
 test "a hint is spelled as it has to be typed, and says how far to undo" {

@@ -11,7 +11,7 @@ fn Game.bookmark(self) -> Bookmark? {
     week: @week,
     day: @day,
     moves: @attempt.moves,
-    wrong_notes: @attempt.wrong_notes,
+    mother_nearness: @attempt.mother_nearness,
     wrong_notes_today: @wrong_notes_today,
     hints_today: @hints_today,
     rooms_seen: @rooms_seen,
@@ -33,9 +33,9 @@ pub proof fn stopping_makes_no_difference(game: Game, has_quit: Bool, found: Boo
 
 // Returns none if the bookmark's moves, chalk mark and wrong notes don't add up.
 pub fn Game.resume(bookmark: Bookmark, take bests: Bests) -> Game? {
-  if bookmark.wrong_notes > bookmark.wrong_notes_today { return none }
+  if bookmark.mother_nearness > bookmark.wrong_notes_today { return none }
   house = builder.build(bookmark.week, bookmark.day)
-  var resumed = try Attempt.retrace(house, bookmark.moves, bookmark.wrong_notes)
+  var resumed = try Attempt.retrace(house, bookmark.moves, bookmark.mother_nearness)
   if bookmark.chalk_mark is some(moves) and not resumed.restore_chalk_mark(moves) { return none }
   Game {
     week: bookmark.week,

@@ -25,17 +25,17 @@ spec fn has_walked(before: Game, after: Game, moves: [Move]) -> Bool {
     :indoors | :blocked => is_same_day(before, after)
       and after.attempt.state == line.state
       and after.attempt.past == before.attempt.past + line.trail
-      and after.attempt.wrong_notes == before.attempt.wrong_notes
+      and after.attempt.mother_nearness == before.attempt.mother_nearness
       and after.attempt.chalk_mark == before.attempt.chalk_mark
       and after.wrong_notes_today == before.wrong_notes_today
     :wrong => is_same_day(before, after)
       and after.wrong_notes_today == before.wrong_notes_today + 1
-      and if before.attempt.wrong_notes == 2 {
+      and if before.attempt.mother_nearness == 2 {
         is_fresh(after.attempt)
       } else {
         after.attempt.state == line.state
           and after.attempt.past.is_empty()
-          and after.attempt.wrong_notes == before.attempt.wrong_notes + 1
+          and after.attempt.mother_nearness == before.attempt.mother_nearness + 1
           and after.attempt.chalk_mark == before.attempt.chalk_mark
       }
     :outside => is_day_done(before, after)
@@ -70,7 +70,7 @@ spec fn is_morning(game: Game) -> Bool {
 
 spec fn is_fresh(attempt: Attempt) -> Bool {
   attempt.state == walk.start(attempt.house)
-    and attempt.wrong_notes == 0
+    and attempt.mother_nearness == 0
     and attempt.past.is_empty()
     and attempt.chalk_mark is none
 }
@@ -120,7 +120,7 @@ spec fn has_gone_to_chalk_mark(before: Game, after: Game) -> Bool {
 spec fn only_pupil_moved(before: Game, after: Game) -> Bool {
   identical(after, Game { ..before, attempt: after.attempt })
     and after.attempt.house == before.attempt.house
-    and after.attempt.wrong_notes == before.attempt.wrong_notes
+    and after.attempt.mother_nearness == before.attempt.mother_nearness
     and after.attempt.chalk_mark == before.attempt.chalk_mark
 }
 
@@ -135,13 +135,13 @@ spec fn keeps_chalk_mark(before: Game, after: Game, command: Command) -> Bool {
   after.attempt.chalk_mark == before.attempt.chalk_mark
     or command is :chalk
     or after.marks != before.marks
-    or (has_shouted(before, after) and before.attempt.wrong_notes == 2)
+    or (has_shouted(before, after) and before.attempt.mother_nearness == 2)
 }
 
 // The pupil is in today's house and hasn't just been caught, and Friday isn't on the report yet.
 spec fn is_in_play(game: Game) -> Bool {
   game.attempt.house == builder.build(game.week, game.day)
-    and game.attempt.wrong_notes < attempt.patience
+    and game.attempt.mother_nearness < attempt.patience
     and game.marks.last()?.day != Day.friday
     and not game.is_over
 }
@@ -172,7 +172,7 @@ spec fn warns_if_stranded(now: Attempt, reply: [Text], view: [Text]) -> Bool {
 
 // Mother has come down, and there's no getting out from here without another wrong note.
 spec fn is_stranded(now: Attempt) -> Bool {
-  now.wrong_notes > 0 and not attempt.can_escape(now.house, now.state)
+  now.mother_nearness > 0 and not attempt.can_escape(now.house, now.state)
 }
 
 spec fn is_just_above(line: Str, last: [Text], lines: [Text]) -> Bool {

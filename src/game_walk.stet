@@ -13,7 +13,7 @@ fn Game.walk(edit self, moves: [Move]) -> List<Text> {
   for done, move in moves {
     invariant if done == 0 { identical(self, old self) }
     invariant is_same_day(old self, self) and @wrong_notes_today == old @wrong_notes_today
-    invariant @attempt.wrong_notes == old @attempt.wrong_notes
+    invariant @attempt.mother_nearness == old @attempt.mother_nearness
     invariant @attempt.past.size == (old @attempt.past).size + done
     invariant {
       rest = route.walked(@attempt.house, @attempt.state, moves[done..])
@@ -65,7 +65,7 @@ fn topic_of(outcome: Outcome, before: State, after: State) -> Topic? {
 fn Game.after_wrong_note(edit self, before: State) -> List<Text> {
   tile = @attempt.house.tile(@attempt.state.spot)
   reason = story.mistake(tile, @attempt.house.piece, before.place)
-  var lines = [reason] + story.shout(@attempt.wrong_notes)
+  var lines = [reason] + story.shout(@attempt.mother_nearness)
   if @attempt.is_caught() {
     @attempt = Attempt(@attempt.house)
   } else if not @attempt.has_quiet_way() {

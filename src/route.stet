@@ -51,18 +51,18 @@ pub spec fn try_step(house: House, from: State, move: Move) -> walk.Step? {
 pub spec data Trace {
   state: State,
   past: List<State>,  // The state before each step since the last wrong note.
-  wrong_notes: Int,
+  wrong_steps: Int,   // How many of the steps were wrong notes.
 }
 
 // Where these steps lead from the stool, wrong ones too. It's none if one of them can't be taken.
 pub spec fn traced(house: House, moves: [Move]) -> Trace? {
-  claim if result is some(trace) { trace.wrong_notes >= 0 }
+  claim if result is some(trace) { trace.wrong_steps >= 0 }
 
-  last = moves.last() else return Trace { state: walk.start(house), past: [], wrong_notes: 0 }
+  last = moves.last() else return Trace { state: walk.start(house), past: [], wrong_steps: 0 }
   before = try traced(house, moves[..moves.size - 1])
   taken = try try_step(house, before.state, last)
   if taken.outcome is :wrong {
-    return Trace { state: taken.state, past: [], wrong_notes: before.wrong_notes + 1 }
+    return Trace { state: taken.state, past: [], wrong_steps: before.wrong_steps + 1 }
   }
 
   Trace { ..before, state: taken.state, past: before.past + [before.state] }
@@ -73,7 +73,7 @@ pub proof fn traces_part(house: House, moves: [Move], count: Int) {
   require 0 <= count <= moves.size
   decreases moves.size
   claim if traced(house, moves) is some(whole) {
-    traced(house, moves[..count]) is some(begun) and begun.wrong_notes <= whole.wrong_notes
+    traced(house, moves[..count]) is some(begun) and begun.wrong_steps <= whole.wrong_steps
   }
 
   if count < moves.size { traces_part(house, moves[..moves.size - 1], count) }
@@ -83,7 +83,7 @@ pub proof fn traces_part(house: House, moves: [Move], count: Int) {
 pub proof fn leads_on(house: House, moves: [Move], rest: [Move]) {
   decreases moves.size
   claim if traced(house, moves) is some(trace)
-      and trace.wrong_notes == 0
+      and trace.wrong_steps == 0
       and escapes(house, trace.state, rest) {
     escapes(house, walk.start(house), moves + rest)
   }

@@ -5,8 +5,8 @@ import ./days { Day }
 
 pub data Score {
   steps: Size,
-  shortest: Size,  // Maud's number: the length of the house's shortest quiet way out.
-  wrong_notes: Int,
+  shortest: Size,    // Maud's number: the length of the house's shortest quiet way out.
+  wrong_notes: Int,  // These and the hints are the whole day's.
   hints: Int,
 }
 

@@ -86,12 +86,12 @@ pub fn hint(hint: Hint) -> Text {
   "Great-Aunt Maud's portrait murmurs: \"{advice}.\""
 }
 
-// The wrong notes of this try say where she is. She remembers those of the whole day.
-pub fn mother_line(wrong_notes: Int, wrong_notes_today: Int) -> Text {
+// Even once she's upstairs again, she remembers the day's wrong notes.
+pub fn mother_line(mother_nearness: Int, wrong_notes_today: Int) -> Text {
   claim (result == "Mother  upstairs, suspecting nothing")
-    == (wrong_notes == 0 and wrong_notes_today == 0)
+    == (mother_nearness == 0 and wrong_notes_today == 0)
 
-  match wrong_notes {
+  match mother_nearness {
     0 if wrong_notes_today == 0 => "Mother  upstairs, suspecting nothing"
     0 => "Mother  upstairs, with her door open"
     1 => "Mother  on the stairs, listening"
@@ -118,8 +118,8 @@ pub fn mistake(tile: Tile, piece: Piece, place: Place) -> Text {
   "{sound}, with the tune at {wanted}."
 }
 
-pub fn shout(wrong_notes: Int) -> List<Text> {
-  if wrong_notes == attempt.patience {
+pub fn shout(mother_nearness: Int) -> List<Text> {
+  if mother_nearness == attempt.patience {
     return [
       "\"From the top!\" The last footsteps, and then the door. Your mother looks at the",
       "empty stool, and at you, on one leg. You are marched back to the piano, and",
@@ -127,6 +127,6 @@ pub fn shout(wrong_notes: Int) -> List<Text> {
     ]
   }
 
-  if wrong_notes == 1 { return ["\"From the top!\" Footsteps on the stairs."] }
+  if mother_nearness == 1 { return ["\"From the top!\" Footsteps on the stairs."] }
   ["\"From the top! I shan't tell you again.\" More footsteps, right to the bottom."]
 }
