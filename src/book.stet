@@ -3,7 +3,7 @@ import bytes { Bytes }
 import crc
 import ./builder { Week }
 import ./days { Day }
-import ./diary { Mark }
+import ./diary { FinishedDay }
 import ./remarks { Household }
 import ./score { Bests }
 import ./walk { Move }
@@ -27,17 +27,20 @@ pub data Bookmark {
   wrong_notes_today: Int,
   hints_today: Int,
   rooms_seen: Set<Int>,
-  marks: List<Mark>,
+  finished_days: List<FinishedDay>,
   household: Household,
   chalk_mark: List<Move>? = none,
 }
 
 // Players' books already have these fields, under the names in quotes.
-pub Bookmark is Bytes { mother_nearness as "wrong_notes" }
+pub Bookmark is Bytes {
+  mother_nearness as "wrong_notes"
+  finished_days as "marks"
+}
 
 // Whether these options may be given while this week is unfinished.
 pub fn Bookmark.agrees_with(self, week: Week?, day: Day?) -> Bool {
-  first_day = @marks.first()?.day else @day
+  first_day = @finished_days.first()?.day else @day
   (week is none or week == @week) and (day is none or day == first_day or day == @day)
 }
 

@@ -3,7 +3,7 @@ import ./command
 import ./game { Game }
 import ./score { Score }
 
-// A book with a best, a mark for Saturday, a wrong note, something to undo and a chalk mark.
+// A book with a best, a finished day, a wrong note, something to undo and a chalk mark.
 fn used_book() -> Book {
   var game = Game(42, :monday, Bests())
   for line in ["eeneesseesnenesneee", "hint", "sn", "stool", "see", "chalk"] {

@@ -1,7 +1,7 @@
 // The week: each day's piece and floor plan.
 //
 // In a plan, # is a wall, P a keyboard, ~ a rug, & the cat, o a loose board, a digit a wardrobe and
-// > the way out. Each room's floor is drawn with its own mark, and the builder gives those boards
+// > the way out. Each room's floor is drawn with its own symbol, and the builder gives those boards
 // their notes.
 import ./house { CallInterval, House, Spot }
 import ./music { Piece }
@@ -16,23 +16,24 @@ pub table Day | title: Str         | score: Str    | plan: Str      | call_inter
 
 pub fn Day.piece(self) -> Piece { Piece(@score) }
 
-pub const floor_marks = ".,:;_"
-const loose_mark = "o"
+pub const floor_symbols = ".,:;_"
+const loose_symbol = "o"
 
 // Returns the house as it's planned, with every board sounding A.
 pub fn Day.untuned_house(self) -> House {
   claim result.piece == @piece()
   claim result.call_interval == if self is :monday | :tuesday | :wednesday { 7 } else { 9 }
 
-  var drawing = @plan.replace(loose_mark, "a")
-  for mark in floor_marks.chars { drawing = drawing.replace("{mark}", "A") }
+  var drawing = @plan.replace(loose_symbol, "a")
+  for symbol in floor_symbols.chars { drawing = drawing.replace("{symbol}", "A") }
   House(drawing, @piece(), @call_interval)
 }
 
-// Numbers the rooms by their floor marks, so the music room is 0. Rugs and loose boards have none.
+// Numbers the rooms by their floor symbols, so the music room is 0. Rugs and loose boards have
+// none.
 pub fn Day.room_at(self, spot: Spot) -> Int? {
   line = try @plan.lines().get(spot.row)
-  floor_marks.find(try line.get(spot.column))
+  floor_symbols.find(try line.get(spot.column))
 }
 
 const lightly_row = "GEE FDD CDEF GGG"

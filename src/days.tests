@@ -10,15 +10,15 @@ test "the friends call every 7 steps, or every 9 from Thursday" {
   expect Day.all.map(day => day.untuned_house().call_interval) == [7, 7, 7, 9, 9]
 }
 
-fn is_drawn_as(tile: Tile, mark: Char) -> Bool {
+fn is_drawn_as(tile: Tile, symbol: Char) -> Bool {
   match tile {
-    :wall => mark == '#'
-    :keys => mark == 'P'
-    :way_out => mark == '>'
-    :board(_) => mark is '.' | ',' | ':' | ';' | '_'
-    :loose(_) => mark == 'o'
-    :rug => mark is '~' | '&'
-    :wardrobe(number, _) => mark == number
+    :wall => symbol == '#'
+    :keys => symbol == 'P'
+    :way_out => symbol == '>'
+    :board(_) => symbol is '.' | ',' | ':' | ';' | '_'
+    :loose(_) => symbol == 'o'
+    :rug => symbol is '~' | '&'
+    :wardrobe(number, _) => symbol == number
   }
 }
 
@@ -29,8 +29,8 @@ test "a house has just what its plan shows" {
   expect house.rows.map(tiles => tiles.size) == lines.map(line => line.size)
   expect house.stool == Spot { column: 1, row: 2 }
   for spot in house.spots() {
-    mark = lines[spot.row].char_list()[spot.column]
-    expect is_drawn_as(house.tile(spot), mark) and (house.cat == spot) == (mark == '&')
+    symbol = lines[spot.row].char_list()[spot.column]
+    expect is_drawn_as(house.tile(spot), symbol) and (house.cat == spot) == (symbol == '&')
     if house.tile(spot) is :wardrobe(number, twin) {
       expect twin != spot and house.tile(twin) == :wardrobe(number: number, twin: spot)
     }

@@ -33,7 +33,7 @@ pub fn morning(day: Day) -> Text {
   "{heading(day)}\n{news}"
 }
 
-// Describes each room after the music room, in the order of the plan's floor marks.
+// Describes each room after the music room, in the order of the plan's floor symbols.
 pub fn rooms(day: Day) -> List<Text> {
   match day {
     :monday => ["The hall. It smells of polish and wet coats."]
@@ -77,26 +77,27 @@ pub fn escape(day: Day, wrong_notes: Int) -> Text {
   "{way}\n{verdict}"
 }
 
-// A day's wrong notes include those of any tries that ended in being caught.
-pub data Mark { day: Day, wrong_notes: Int }
+// A line of Saturday's report. The wrong notes include those of any tries that ended in being
+// caught.
+pub data FinishedDay { day: Day, wrong_notes: Int }
 
-pub fn report(marks: [Mark]) -> Text {
+pub fn report(finished_days: [FinishedDay]) -> Text {
   var lines: List<Text> = ["SATURDAY: Miss Pym's report"]
-  for mark in marks {
-    grade = if mark.wrong_notes == 0 {
+  for finished in finished_days {
+    grade = if finished.wrong_notes == 0 {
       "flawless"
     } else {
-      mark.wrong_notes.with_noun("wrong note", "wrong notes")
+      finished.wrong_notes.with_noun("wrong note", "wrong notes")
     }
 
-    lines.push("  {mark.day.title.pad_end(18)} {grade}")
+    lines.push("  {finished.day.title.pad_end(18)} {grade}")
   }
 
-  total = marks.sum(mark => mark.wrong_notes)
+  total = finished_days.sum(finished => finished.wrong_notes)
   lines.push(
     if total == 0 {
       "\"Your mother tells me it was perfect. Odd, since you can't find middle C.\"\nShe watches you cross the room, and hums along. She grew up in this house."
-    } else if total <= marks.size {
+    } else if total <= finished_days.size {
       "\"Promising, I hear. The hands are no better, but what remarkable calves.\""
     } else {
       "\"I hear it was an eventful week. I am thinking of entering the cat instead.\""

@@ -6,7 +6,7 @@ import ./book { Book, Bookmark }
 import ./builder { Week }
 import ./command { Command }
 import ./days { Day }
-import ./diary { Mark }
+import ./diary { FinishedDay }
 import ./remarks { Household, Topic }
 import ./route
 import ./score { Bests, Score }
@@ -22,7 +22,7 @@ pub type Game {
   wrong_notes_today: Int = 0,
   hints_today: Int = 0,
   rooms_seen: Set<Int> = Set(),
-  marks: List<Mark> = [],  // One for each day that's finished.
+  finished_days: List<FinishedDay> = [],  // These make up Saturday's report.
   household: Household = Household(),
   bests: Bests? = none,  // Without a practice book this is none, and nothing is scored.
   pub readonly is_over: Bool = false,
@@ -30,7 +30,10 @@ pub type Game {
   claim @attempt.mother_nearness <= @wrong_notes_today
 
 pub fn Game.new(week: Week, day: Day, take bests: Bests? = none) -> Game {
-  claim result.week == week and result.day == day and result.marks.is_empty() and not result.is_over
+  claim result.week == week
+    and result.day == day
+    and result.finished_days.is_empty()
+    and not result.is_over
   claim is_morning(result) and is_in_play(result) and identical(result.bests, old bests)
 
   Game { week, day, attempt: Attempt(builder.build(week, day)), bests }

@@ -210,7 +210,8 @@ test "the report remembers the wrong notes of a try that ended in being caught" 
   var game = game_in("#P#\n>AGGG\n#\n#\n#\n#", "CD")
   for _ in 0..3 { _ = game.type("e") }
   _ = game.type("w")
-  expect game.marks == [Mark { day: :monday, wrong_notes: 3 }] and game.wrong_notes_today == 0
+  expect game.finished_days == [FinishedDay { day: :monday, wrong_notes: 3 }]
+    and game.wrong_notes_today == 0
 }
 
 test "a wrong note is asked about at supper, and is on Saturday's report with every other day" {

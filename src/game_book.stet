@@ -6,7 +6,7 @@ pub fn Game.book(self) -> Book? { Book { bests: try @bests, bookmark: @bookmark(
 
 // Returns none after Saturday's report. Quitting doesn't finish the week.
 fn Game.bookmark(self) -> Bookmark? {
-  if @marks.last()?.day == Day.friday { return none }
+  if @finished_days.last()?.day == Day.friday { return none }
   Bookmark {
     week: @week,
     day: @day,
@@ -15,7 +15,7 @@ fn Game.bookmark(self) -> Bookmark? {
     wrong_notes_today: @wrong_notes_today,
     hints_today: @hints_today,
     rooms_seen: @rooms_seen,
-    marks: @marks,
+    finished_days: @finished_days,
     household: @household,
     chalk_mark: @attempt.chalk_mark?.moves,
   }
@@ -44,7 +44,7 @@ pub fn Game.resume(bookmark: Bookmark, take bests: Bests) -> Game? {
     wrong_notes_today: bookmark.wrong_notes_today,
     hints_today: bookmark.hints_today,
     rooms_seen: bookmark.rooms_seen,
-    marks: bookmark.marks,
+    finished_days: bookmark.finished_days,
     household: bookmark.household,
     bests,
   }

@@ -46,7 +46,7 @@ spec fn is_same_day(before: Game, after: Game) -> Bool {
   after.week == before.week
     and after.day == before.day
     and after.attempt.house == before.attempt.house
-    and after.marks == before.marks
+    and after.finished_days == before.finished_days
     and after.hints_today == before.hints_today
     and identical(after.bests, before.bests)
     and after.is_over == before.is_over
@@ -54,8 +54,11 @@ spec fn is_same_day(before: Game, after: Game) -> Bool {
 
 // The day's wrong notes are on the report, and it's the next morning or the end of the week.
 spec fn is_day_done(before: Game, after: Game) -> Bool {
-  mark = Mark { day: before.day, wrong_notes: before.wrong_notes_today }
-  if after.week != before.week or after.marks != before.marks + [mark] { return false }
+  today = FinishedDay { day: before.day, wrong_notes: before.wrong_notes_today }
+  if after.week != before.week or after.finished_days != before.finished_days + [today] {
+    return false
+  }
+
   if before.day is :friday { return after.is_over }
   Int(after.day) == Int(before.day) + 1 and is_morning(after) and after.is_over == before.is_over
 }
@@ -134,7 +137,7 @@ spec fn keeps_bests(before: Bests?, after: Bests?) -> Bool {
 spec fn keeps_chalk_mark(before: Game, after: Game, command: Command) -> Bool {
   after.attempt.chalk_mark == before.attempt.chalk_mark
     or command is :chalk
-    or after.marks != before.marks
+    or after.finished_days != before.finished_days
     or (has_shouted(before, after) and before.attempt.mother_nearness == 2)
 }
 
@@ -142,7 +145,7 @@ spec fn keeps_chalk_mark(before: Game, after: Game, command: Command) -> Bool {
 spec fn is_in_play(game: Game) -> Bool {
   game.attempt.house == builder.build(game.week, game.day)
     and game.attempt.mother_nearness < attempt.patience
-    and game.marks.last()?.day != Day.friday
+    and game.finished_days.last()?.day != Day.friday
     and not game.is_over
 }
 
@@ -152,8 +155,8 @@ spec fn ends_with(lines: [Text], last: [Text]) -> Bool {
 
 // The number at the way out is the one that goes on Saturday's report.
 spec fn gives_reported_count(before: Game, after: Game, reply: [Text]) -> Bool {
-  every mark in after.marks[before.marks.size..] {
-    reply.has(diary.escape(mark.day, mark.wrong_notes))
+  every finished in after.finished_days[before.finished_days.size..] {
+    reply.has(diary.escape(finished.day, finished.wrong_notes))
   }
 }
 

@@ -5,7 +5,10 @@ part of game
 fn Game.walk(edit self, moves: [Move]) -> List<Text> {
   claim has_walked(old self, self, moves) and keeps_bests(old @bests, @bests)
   claim @is_over or ends_with(result, @view())
-  claim if @marks != old @marks { result.has(diary.escape(old @day, old @wrong_notes_today)) }
+  claim if @finished_days != old @finished_days {
+    result.has(diary.escape(old @day, old @wrong_notes_today))
+  }
+
   claim if has_shouted(old self, self) { warns_if_stranded(@attempt, result, @view()) }
 
   spec whole = route.walked(@attempt.house, @attempt.state, moves)
@@ -82,10 +85,10 @@ fn Game.after_escape(edit self) -> List<Text> {
   claim @is_over or ends_with(result, @view())
 
   lines = [diary.escape(@day, @wrong_notes_today)] + @record_score() + [""]
-  @marks.push(Mark { day: @day, wrong_notes: @wrong_notes_today })
+  @finished_days.push(FinishedDay { day: @day, wrong_notes: @wrong_notes_today })
   tomorrow = Day.all.get(Int(@day) + 1) else {
     @is_over = true
-    return lines + [diary.report(@marks)]
+    return lines + [diary.report(@finished_days)]
   }
 
   @day = tomorrow

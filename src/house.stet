@@ -55,11 +55,11 @@ pub fn House.new(drawing: Str, take piece: Piece, call_interval: CallInterval) -
     rows.push(tiles)
   }
 
-  piano = spots_marked(drawing, 'P').first() else panic("every house has a piano")
+  piano = spots_drawn_as(drawing, 'P').first() else panic("every house has a piano")
   House {
     rows,
     stool: piano.toward(:south),
-    cat: spots_marked(drawing, '&').first(),
+    cat: spots_drawn_as(drawing, '&').first(),
     piece,
     call_interval,
   }
@@ -72,7 +72,7 @@ fn tile_drawn_as(symbol: Char, drawing: Str, spot: Spot) -> Tile {
     '>' => :way_out
     '~' | '&' => :rug
     '1'..='9' => {
-      twin = spots_marked(drawing, symbol).first_where(other => other != spot)
+      twin = spots_drawn_as(drawing, symbol).first_where(other => other != spot)
       :wardrobe(number: symbol, twin: twin else panic("wardrobes are drawn in pairs"))
     }
     'a'..='g' => :loose(music.note_named(symbol))
@@ -80,11 +80,11 @@ fn tile_drawn_as(symbol: Char, drawing: Str, spot: Spot) -> Tile {
   }
 }
 
-fn spots_marked(drawing: Str, symbol: Char) -> List<Spot> {
+fn spots_drawn_as(drawing: Str, symbol: Char) -> List<Spot> {
   var spots = List<Spot>()
   for row, line in drawing.lines() {
-    for column, mark in line.char_list() {
-      if mark == symbol { spots.push(Spot { column, row }) }
+    for column, drawn in line.char_list() {
+      if drawn == symbol { spots.push(Spot { column, row }) }
     }
   }
 
