@@ -221,23 +221,23 @@ const steps_in_hint = 4
 
 pub fn Attempt.hint(self) -> Hint {
   // Maud never leads the pupil astray, and only sends them back from a dead end.
-  claim (result is :steps(_)) == can_escape(@house, @state)
+  claim (result is :steps(_)) == route.can_escape(@house, @state)
   claim if result is :steps(first) {
     first.size > 0 and any moves: List<Move> {
-      first.is_prefix_of(moves) and is_shortest_way(@house, @state, moves)
+      first.is_prefix_of(moves) and route.is_shortest_way(@house, @state, moves)
     }
   }
 
   claim if result is :undo(count) {
-    1 <= count <= @past.size and can_escape(@house, @past[@past.size - count])
+    1 <= count <= @past.size and route.can_escape(@house, @past[@past.size - count])
   }
 
   // She doesn't send them back further than she has to: one step fewer would be a dead end still.
   claim if result is :undo(count) and count > 1 {
-    not can_escape(@house, @past[@past.size - count + 1])
+    not route.can_escape(@house, @past[@past.size - count + 1])
   }
 
-  claim if result is :hopeless(_) and @past.size > 0 { not can_escape(@house, @past[0]) }
+  claim if result is :hopeless(_) and @past.size > 0 { not route.can_escape(@house, @past[0]) }
   claim if result is :hopeless(retreat) { (retreat is :back) == can_escape_from_mark(self) }
 
   if solver.way_out(@house, @state) is some(moves) {
@@ -250,26 +250,16 @@ pub fn Attempt.hint(self) -> Hint {
 }
 
 pub fn Attempt.has_quiet_way(self) -> Bool {
-  claim result == can_escape(@house, @state)
+  claim result == route.can_escape(@house, @state)
 
   solver.way_out(@house, @state) is not none
-}
-
-pub spec fn can_escape(house: House, from: State) -> Bool {
-  any moves: List<Move> { route.escapes(house, from, moves) }
 }
 
 // There's a chalk mark, and a quiet way out from where its moves lead.
 pub spec fn can_escape_from_mark(attempt: Attempt) -> Bool {
   attempt.chalk_mark is some(mark)
     and route.traced(attempt.house, mark.moves) is some(trace)
-    and can_escape(attempt.house, trace.state)
-}
-
-pub spec fn is_shortest_way(house: House, from: State, moves: [Move]) -> Bool {
-  route.escapes(house, from, moves) and every other: List<Move> {
-    if route.escapes(house, from, other) { moves.size <= other.size }
-  }
+    and route.can_escape(attempt.house, trace.state)
 }
 
 // Whether every step from here would be a wrong note.

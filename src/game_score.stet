@@ -19,12 +19,12 @@ fn score_of(finished: Attempt, wrong_notes: Int, hints: Int) -> Score {
   claim result.steps == finished.moves.size
   claim result.wrong_notes == wrong_notes and result.hints == hints
   claim any way: List<Move> {
-    attempt.is_shortest_way(house, stool, way) and way.size == result.shortest
+    route.is_shortest_way(house, stool, way) and way.size == result.shortest
   }
 
   // A gold star is for a shortest quiet way out, on a day with no hint and no wrong note.
   claim result.has_gold_star()
-    == (hints == 0 and wrong_notes == 0 and attempt.is_shortest_way(house, stool, finished.moves))
+    == (hints == 0 and wrong_notes == 0 and route.is_shortest_way(house, stool, finished.moves))
 
   shortest = solver.way_out(finished.house, walk.start(finished.house))
     else panic("every house has a quiet way out")

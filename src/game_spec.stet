@@ -83,7 +83,7 @@ spec fn has_undone(before: Game, after: Game, count: Int) -> Bool {
   only_pupil_moved(before, after)
     and is_undone(before.attempt, after.attempt, count)
     and if before.attempt.hint() returns advice {
-      if advice == :undo(count) { attempt.can_escape(after.attempt.house, after.attempt.state) }
+      if advice == :undo(count) { route.can_escape(after.attempt.house, after.attempt.state) }
     }
 }
 
@@ -115,7 +115,7 @@ spec fn has_gone_to_chalk_mark(before: Game, after: Game) -> Bool {
     })
     and (if before.attempt.chalk_mark is none { identical(after, before) })
     and (if attempt.can_escape_from_mark(before.attempt) {
-      attempt.can_escape(after.attempt.house, after.attempt.state)
+      route.can_escape(after.attempt.house, after.attempt.state)
     })
 }
 
@@ -175,7 +175,7 @@ spec fn warns_if_stranded(now: Attempt, reply: [Text], view: [Text]) -> Bool {
 
 // Mother has come down, and there's no getting out from here without another wrong note.
 spec fn is_stranded(now: Attempt) -> Bool {
-  now.mother_nearness > 0 and not attempt.can_escape(now.house, now.state)
+  now.mother_nearness > 0 and not route.can_escape(now.house, now.state)
 }
 
 spec fn is_just_above(line: Str, last: [Text], lines: [Text]) -> Bool {

@@ -36,6 +36,18 @@ pub spec fn escapes(house: House, from: State, moves: [Move]) -> Bool {
   walked(house, from, moves).ending is :outside
 }
 
+// There's a quiet way out from here.
+pub spec fn can_escape(house: House, from: State) -> Bool {
+  any moves: List<Move> { escapes(house, from, moves) }
+}
+
+// The moves are a quiet way out, and none is shorter.
+pub spec fn is_shortest_way(house: House, from: State, moves: [Move]) -> Bool {
+  escapes(house, from, moves) and every other: List<Move> {
+    if escapes(house, from, other) { moves.size <= other.size }
+  }
+}
+
 // One of the steps that are taken goes back to the start of a bar.
 pub spec fn goes_back(house: House, from: State, moves: [Move]) -> Bool {
   if moves.size == 0 { return false }
