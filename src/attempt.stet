@@ -59,27 +59,27 @@ pub fn Attempt.new(take house: House) -> Attempt {
 pub fn Attempt.retrace(take house: House, moves: [Move], mother_nearness: Int) -> Attempt? {
   claim (result is not none)
     == (mother_nearness < patience and can_retrace(old house, moves, mother_nearness))
-  claim if result is some(attempt) {
-    attempt.house == old house
-      and attempt.moves == moves
-      and attempt.mother_nearness == mother_nearness
-      and attempt.chalk_mark is none
+  claim if result is some(retraced) {
+    retraced.house == old house
+      and retraced.moves == moves
+      and retraced.mother_nearness == mother_nearness
+      and retraced.chalk_mark is none
   }
 
   if not 0 <= mother_nearness < patience { return none }
-  var attempt = Attempt(house)
+  var retraced = Attempt(house)
   for done, move in moves {
-    invariant attempt.house == old house and attempt.moves == moves[..done]
-    invariant route.traced(attempt.house, attempt.moves)?.wrong_steps == attempt.mother_nearness
-    invariant attempt.mother_nearness <= mother_nearness and attempt.chalk_mark is none
+    invariant retraced.house == old house and retraced.moves == moves[..done]
+    invariant route.traced(retraced.house, retraced.moves)?.wrong_steps == retraced.mother_nearness
+    invariant retraced.mother_nearness <= mother_nearness and retraced.chalk_mark is none
 
-    proof route.traces_part(attempt.house, moves, done + 1)
-    _ = try attempt.step(move)
-    if attempt.mother_nearness > mother_nearness { return none }
+    proof route.traces_part(retraced.house, moves, done + 1)
+    _ = try retraced.step(move)
+    if retraced.mother_nearness > mother_nearness { return none }
   }
 
-  attempt.mother_nearness = mother_nearness
-  attempt
+  retraced.mother_nearness = mother_nearness
+  retraced
 }
 
 pub fn Attempt.is_caught(self) -> Bool {
@@ -206,7 +206,7 @@ pub fn Attempt.return_to_chalk_mark(edit self) -> Bool {
 pub type Retreat = stool | back
 
 pub fn Attempt.retreat(self) -> Retreat {
-  claim (result is :back) == can_escape_from_mark(self)
+  claim (result is :back) == @can_escape_from_mark()
 
   mark = @chalk_mark else return :stool
   if solver.way_out(@house, mark.state) is none { :stool } else { :back }
@@ -238,7 +238,7 @@ pub fn Attempt.hint(self) -> Hint {
   }
 
   claim if result is :hopeless(_) and @past.size > 0 { not route.can_escape(@house, @past[0]) }
-  claim if result is :hopeless(retreat) { (retreat is :back) == can_escape_from_mark(self) }
+  claim if result is :hopeless(retreat) { (retreat is :back) == @can_escape_from_mark() }
 
   if solver.way_out(@house, @state) is some(moves) {
     return :steps(moves.first_items(steps_in_hint))
@@ -256,10 +256,10 @@ pub fn Attempt.has_quiet_way(self) -> Bool {
 }
 
 // There's a chalk mark, and a quiet way out from where its moves lead.
-pub spec fn can_escape_from_mark(attempt: Attempt) -> Bool {
-  attempt.chalk_mark is some(mark)
-    and route.traced(attempt.house, mark.moves) is some(trace)
-    and route.can_escape(attempt.house, trace.state)
+pub spec fn Attempt.can_escape_from_mark(self) -> Bool {
+  @chalk_mark is some(mark)
+    and route.traced(@house, mark.moves) is some(trace)
+    and route.can_escape(@house, trace.state)
 }
 
 // Whether every step from here would be a wrong note.

@@ -1,7 +1,7 @@
 // Tunes the floorboards of a day's plan, so that it becomes a puzzle.
 //
 // The boards start with random notes. Then one winding route is retuned to play the piece, and any
-// easier way out is spoiled. An attempt that goes badly is thrown away.
+// easier way out is spoiled. A tuning that goes badly is thrown away.
 import random { Rng }
 import ./days { Day }
 import ./house { Direction, House, Spot, Tile }
@@ -14,7 +14,7 @@ import ./walk { Move, State }
 pub const last_week = 999
 pub type Week = Int where 1 <= it <= last_week
 
-// How long an attempt goes on before it's quicker to begin another.
+// How long a tuning goes on before it's quicker to begin another.
 const max_route_tries = 600
 const max_retunings = 60
 
@@ -29,7 +29,7 @@ pub fn build(week: Week, day: Day) -> House {
   untuned = day.untuned_house()
   var rng = random.stream(week, Int(day))
   loop {
-    house = attempt(untuned, edit rng) else continue
+    house = try_tuning(untuned, edit rng) else continue
     if solver.way_out(house, walk.start(house)) is not none { return house }
   }
 }
@@ -60,7 +60,8 @@ spec fn is_same_kind(before: Tile, after: Tile) -> Bool {
   }
 }
 
-fn attempt(untuned: House, edit rng: Rng) -> House? {
+// Returns none if this tuning went badly.
+fn try_tuning(untuned: House, edit rng: Rng) -> House? {
   claim if result is some(house) { is_hard(house) and is_retuned(untuned, house) }
 
   var site = Site(untuned)

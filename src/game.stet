@@ -1,7 +1,7 @@
 // A week of piano practice: takes a typed line, and returns the lines to print.
 part game_walk, game_score, game_book, game_spec
 
-import ./attempt { Attempt, Retreat }
+import ./attempt { Attempt, Retreat, is_chalked_at, is_same_place, is_unmoved, patience }
 import ./book { Book, Bookmark }
 import ./builder { Week }
 import ./command { Command }
@@ -60,7 +60,7 @@ fn Game.view(self) -> List<Text> {
   // A dead end only sends the pupil to a chalk mark that has a quiet way out.
   claim if @attempt.is_cornered() {
     (result[drawn.size + 1] == "Every step from here would give you away. Try back.")
-      == (@attempt.past.is_empty() and attempt.can_escape_from_mark(@attempt))
+      == (@attempt.past.is_empty() and @attempt.can_escape_from_mark())
   }
 
   var lines = screen.draw(@attempt.house, @attempt.state)

@@ -71,11 +71,11 @@ spec fn is_morning(game: Game) -> Bool {
     and game.hints_today == 0
 }
 
-spec fn is_fresh(attempt: Attempt) -> Bool {
-  attempt.state == walk.start(attempt.house)
-    and attempt.mother_nearness == 0
-    and attempt.past.is_empty()
-    and attempt.chalk_mark is none
+spec fn is_fresh(now: Attempt) -> Bool {
+  now.state == walk.start(now.house)
+    and now.mother_nearness == 0
+    and now.past.is_empty()
+    and now.chalk_mark is none
 }
 
 // Just these steps are taken back. If that's what Maud advised, there's now a quiet way out.
@@ -102,8 +102,8 @@ spec fn has_gone_to_stool(before: Game, after: Game) -> Bool {
 // Making a chalk mark moves nothing.
 spec fn has_chalked(before: Game, after: Game) -> Bool {
   identical(after, Game { ..before, attempt: after.attempt })
-    and attempt.is_unmoved(before.attempt, after.attempt)
-    and attempt.is_chalked_at(after.attempt, before.attempt)
+    and is_unmoved(before.attempt, after.attempt)
+    and is_chalked_at(after.attempt, before.attempt)
 }
 
 // `back` puts the pupil exactly where they chalked, and with no chalk mark it moves nothing.
@@ -111,10 +111,10 @@ spec fn has_chalked(before: Game, after: Game) -> Bool {
 spec fn has_gone_to_chalk_mark(before: Game, after: Game) -> Bool {
   only_pupil_moved(before, after)
     and (every then: Attempt {
-      if attempt.is_chalked_at(before.attempt, then) { attempt.is_same_place(then, after.attempt) }
+      if is_chalked_at(before.attempt, then) { is_same_place(then, after.attempt) }
     })
     and (if before.attempt.chalk_mark is none { identical(after, before) })
-    and (if attempt.can_escape_from_mark(before.attempt) {
+    and (if before.attempt.can_escape_from_mark() {
       route.can_escape(after.attempt.house, after.attempt.state)
     })
 }
@@ -144,7 +144,7 @@ spec fn keeps_chalk_mark(before: Game, after: Game, command: Command) -> Bool {
 // The pupil is in today's house and hasn't just been caught, and Friday isn't on the report yet.
 spec fn is_in_play(game: Game) -> Bool {
   game.attempt.house == builder.build(game.week, game.day)
-    and game.attempt.mother_nearness < attempt.patience
+    and game.attempt.mother_nearness < patience
     and game.finished_days.last()?.day != Day.friday
     and not game.is_over
 }
@@ -169,7 +169,7 @@ spec fn has_shouted(before: Game, after: Game) -> Bool {
 spec fn warns_if_stranded(now: Attempt, reply: [Text], view: [Text]) -> Bool {
   every retreat: Retreat {
     is_just_above(story.no_quiet_way(retreat), view, reply)
-      == (is_stranded(now) and (retreat is :back) == attempt.can_escape_from_mark(now))
+      == (is_stranded(now) and (retreat is :back) == now.can_escape_from_mark())
   }
 }
 

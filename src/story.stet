@@ -1,5 +1,5 @@
 // What the narrator says on any day. Lines fit in 80 columns.
-import ./attempt { Hint, Retreat }
+import ./attempt { Hint, Retreat, patience }
 import ./house { Tile }
 import ./music { Piece, Place }
 
@@ -119,7 +119,7 @@ pub fn mistake(tile: Tile, piece: Piece, place: Place) -> Text {
 }
 
 pub fn shout(mother_nearness: Int) -> List<Text> {
-  if mother_nearness == attempt.patience {
+  if mother_nearness == patience {
     return [
       "\"From the top!\" The last footsteps, and then the door. Your mother looks at the",
       "empty stool, and at you, on one leg. You are marched back to the piano, and",
