@@ -31,15 +31,19 @@ fn Locked.is_untouched(self, path: Path) -> Bool {
     and leads_to(path, @file)
 }
 
-pub fn BookFile.open(named: Path) -> BookFile {
+// Locks the file, and returns it with the book that it holds. A missing or empty file is a new
+// book. This is the only call that fails with a Refusal.
+pub fn open(named: Path) -> (BookFile, Book) {
   path = file_details.resolve_link(named)
   found = io.stat(path)
   if found is some(stat) and stat.kind is not :file | :folder { fail io.error(path, :not_file) }
   if found is none and create_locked(path) is some(locked) {
-    return BookFile { path, locked, is_new: true }
+    return (BookFile { path, locked, is_new: true }, Book())
   }
 
-  BookFile { path, locked: lock_existing(path), is_new: false }
+  file = lock_existing(path)
+  (contents, kept) = read_book(file) else fail Refusal.not_a_book
+  (BookFile { path, locked: Locked { file, contents }, is_new: false }, kept)
 }
 
 // Returns none if something else has just taken the name.
@@ -55,31 +59,29 @@ fn create_locked(path: Path) -> Locked? {
   }
 }
 
-fn lock_existing(path: Path) -> Locked {
+fn lock_existing(path: Path) -> io.File {
   file = io.open_to_write(path, create: false)
   file.lock(wait: 0s) catch io.Error { reason: :busy, .. } { fail Refusal.in_use }
 
   // If the name has moved on since it was opened, another game has just saved.
   if not leads_to(path, file) { fail Refusal.in_use }
-  Locked { contents: read_contents(file), file }
+  file
+}
+
+// Returns the file's bytes and its book, or none if it's something else, or is cut short or
+// damaged.
+fn read_book(file: io.File) -> (List<u8>, Book)? {
+  if file.size() == 0 { return ([], Book()) }
+
+  // Some other file may be too large to read whole.
+  if file.read_exact(0, book.title.size) != book.title.bytes { return none }
+  contents = file.read_all()
+  kept = try Book.decode(contents)
+  (contents, kept)
 }
 
 fn leads_to(path: Path, file: io.File) -> Bool {
   io.stat(path) is some(stat) and stat.is_same_file(file.stat())
-}
-
-fn read_contents(file: io.File) -> List<u8> {
-  if file.size() == 0 { return [] }
-
-  // Some other file may be too large to read whole.
-  start = file.read_exact(0, book.title.size) else fail Refusal.not_a_book
-  if start != book.title.bytes { fail Refusal.not_a_book }
-  file.read_all()
-}
-
-pub fn BookFile.read(self) -> Book {
-  if @locked.contents.is_empty() { return Book() }
-  Book.decode(@locked.contents) else fail Refusal.not_a_book
 }
 
 // If this fails, the file is as it was. Only a disk that fails at the last step, and again as that

@@ -14,37 +14,39 @@ fn folder_contents() -> List<(Text, List<u8>)> {
   io.list_names(".").map(name => (name, io.read("./{name}")))
 }
 
-fn read_once(path: Path) -> Book { BookFile.open(path).read() }
+fn open_file(path: Path) -> BookFile { open(path).0 }
+
+fn read_once(path: Path) -> Book { open(path).1 }
 
 fn save_once(path: Path, kept: Book) {
-  var file = BookFile.open(path)
+  var file = open_file(path)
   file.save(kept)
 }
 
 test "a missing or empty file is a new book, and what's saved there is read next time" {
   if each(false, true) { Fs.files["mine"] = [] }
-  expect BookFile.open("mine").read() == Book()
+  expect read_once("mine") == Book()
   save_once("mine", book_with(21))
-  expect BookFile.open("mine").read() == book_with(21) and io.list_names(".") == ["mine"]
+  expect read_once("mine") == book_with(21) and io.list_names(".") == ["mine"]
 }
 
 test "any other file is refused" {
   Fs.files["mine"] = each(concat(["\n"]), concat(["Dear diary,".repeat(9)]), concat([book.title]))
-  expect read_once("mine") fails Refusal.not_a_book
+  expect open("mine") fails Refusal.not_a_book
 }
 
 test "a book is in use under every name, before and after a save, until it's dropped" {
   file_details.make_symlink("mine", "link")
-  var file = BookFile.open(each("mine", "link"))
+  var file = open_file(each("mine", "link"))
   for steps in 20..23 {
-    expect BookFile.open("mine") fails Refusal.in_use
-    expect BookFile.open("link") fails Refusal.in_use
+    expect open("mine") fails Refusal.in_use
+    expect open("link") fails Refusal.in_use
     file.save(book_with(steps))
   }
 
   _ = take file
-  expect BookFile.open("mine").read() == book_with(22)
-  expect BookFile.open("link").read() == book_with(22)
+  expect read_once("mine") == book_with(22)
+  expect read_once("link") == book_with(22)
 }
 
 test "a save that fails leaves the file as it was, even if it was missing or empty" {
@@ -53,7 +55,7 @@ test "a save that fails leaves the file as it was, even if it was missing or emp
   }
 
   before = folder_contents()
-  var file = BookFile.open("mine")
+  var file = open_file("mine")
   if each(false, true) { Fs.free_bytes = 9 } else { Fs.failing_syncs = 1 }
   expect file.save(book_with(19)) fails io.Error { .. }
   expect folder_contents() == before
@@ -62,7 +64,7 @@ test "a save that fails leaves the file as it was, even if it was missing or emp
 test "a save succeeds exactly when the file has changed, wherever the disk fails" {
   if each(false, true) { save_once("mine", book_with(21)) }
   before = folder_contents()
-  var file = BookFile.open("mine")
+  var file = open_file("mine")
   Fs.failing_changes = [each(0..8)]
   file.save(book_with(19)) catch _ {
     expect folder_contents() == before
@@ -74,7 +76,7 @@ test "a save succeeds exactly when the file has changed, wherever the disk fails
 
 test "a disk that stops syncing just after the rename fails the save, and leaves a whole book" {
   save_once("mine", book_with(21))
-  var file = BookFile.open("mine")
+  var file = open_file("mine")
   Fs.syncs_before_failure = 1
   expect file.save(book_with(19)) fails io.Error { .. }
   expect folder_contents() == [("mine", book_with(19).encode())]
@@ -86,12 +88,12 @@ test "a power cut leaves the old book or the new one, and the new one once it's 
   Disk.power_loss_after = cut_after
   save_once("mine", book_with(19)) catch _ {}
   Disk.restart(each(0..10))
-  found = BookFile.open("mine").read()
+  found = read_once("mine")
   expect found == book_with(19) or (found == book_with(21) and cut_after < 8)
 }
 
 test "a file that takes the book's place isn't written over" {
-  var file = BookFile.open("mine")
+  var file = open_file("mine")
   if each(false, true) { file.save(Book()) }
   io.save("mine", "Dear diary")
   expect file.save(Book()) fails io.Error { reason: :changed, .. }
@@ -144,8 +146,7 @@ test "a save goes ahead exactly when the file is as this game left it" (
   meddling: Meddling,
 ) {
   prepare(at_first)
-  var file = BookFile.open("mine")
-  _ = file.read()
+  var file = open_file("mine")
   if has_saved { file.save(book_with(20)) }
   left = folder_contents()
   meddle(meddling)
@@ -181,15 +182,15 @@ test "a disk with no locks is left as it was, without even a draft" {
   prepare(each(AtFirst.all))
   before = folder_contents()
   Fs.has_flock = false
-  expect BookFile.open("mine") fails io.Error { reason: :unsupported, .. }
+  expect open("mine") fails io.Error { reason: :unsupported, .. }
   expect folder_contents() == before
 }
 
 test "a start that fails leaves alone a book that another game has open, even an empty one" {
   prepare(each(AtFirst.all))
-  var other = BookFile.open("mine")
+  var other = open_file("mine")
   Fs.failing_calls = [each(0..10)]
-  expect BookFile.open("mine") fails _
+  expect open("mine") fails _
   Fs.failing_calls = []
   other.save(book_with(19))
   expect folder_contents() == [("mine", book_with(19).encode())]
@@ -198,14 +199,14 @@ test "a start that fails leaves alone a book that another game has open, even an
 test "a missing book is made on a disk that has only plain renames, with or without links" {
   Fs.supports_new_renames = false
   Fs.supports_links = each(false, true)
-  var file = BookFile.open("mine")
-  expect BookFile.open("mine") fails Refusal.in_use
+  var file = open_file("mine")
+  expect open("mine") fails Refusal.in_use
   file.save(book_with(19))
   expect folder_contents() == [("mine", book_with(19).encode())]
 }
 
 test "a save waits for the draft of a rival that found the book missing" {
-  var file = BookFile.open("mine")
+  var file = open_file("mine")
   Disk.draft.answer_next(:failed(:busy))
   file.save(book_with(19))
   expect folder_contents() == [("mine", book_with(19).encode())]

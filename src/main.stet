@@ -71,8 +71,7 @@ fn start(options: Options) {
   claim never uses Console except [show]
 
   named = options.book else return begin_week(options, none, none)
-  file = BookFile.open(named.path())
-  saved = file.read()
+  (file, saved) = book_file.open(named.path())
   if saved.bookmark is some(bookmark) and not options.afresh {
     carry_on(options, bookmark, saved.bests, file)
   } else {
