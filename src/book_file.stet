@@ -32,7 +32,8 @@ fn Locked.is_untouched(self, path: Path) -> Bool {
 }
 
 // Locks the file, and returns it with the book that it holds. A missing or empty file is a new
-// book. This is the only call that fails with a Refusal.
+// book. No other call here fails with a Refusal. Whether a bookmark's moves can be made is a matter
+// for the game's rules, and is left to `Game.resume`.
 pub fn open(named: Path) -> (BookFile, Book) {
   path = file_details.resolve_link(named)
   found = io.stat(path)
@@ -50,7 +51,7 @@ pub fn open(named: Path) -> (BookFile, Book) {
 fn create_locked(path: Path) -> Locked? {
   // A draft would drop the slash, and make a file that this path doesn't lead to.
   if path.display().ends_with("/") { fail io.error(path, :invalid) }
-  write_locked(path, [], replacing: none) catch e {
+  with_draft(path, [], :nothing, draft => publish(draft, path)) catch e {
     match e.reason {
       :exists => none
       :busy => fail Refusal.in_use
@@ -96,27 +97,46 @@ pub fn BookFile.save(edit self, book: Book) {
 }
 
 fn BookFile.replace_durably(edit self, contents: [u8]) {
-  saved = write_locked(@path, contents, replacing: @locked)
+  saved = @locked.write_over(@path, contents)
   previous = replace(edit @locked, saved)
   io.sync_parent(@path) catch e {
     // The new book has its name, but a power cut could still lose it. So put the old one back.
-    @locked = write_locked(@path, previous.contents, replacing: @locked)
+    @locked = @locked.write_over(@path, previous.contents)
     fail e
   }
 }
 
-// Takes the steps of `io.save`, which would leave the new file unlocked for a moment.
-fn write_locked(path: Path, contents: [u8], replacing: read Locked?) -> Locked {
+// Puts a new file in this one's place, and returns it.
+fn Locked.write_over(self, path: Path, contents: [u8]) -> Locked {
+  with_draft(path, contents, :writable, draft => {
+    // Whatever has been put in the book's place isn't this game's to write over.
+    if not @is_untouched(path) { fail io.error(path, :changed) }
+    publish(draft, path)
+  })
+}
+
+// Writes a locked draft beside `path`, for `finish` to publish, and removes it if anything fails.
+// These are the steps of `io.save`, which would leave the new file unlocked for a moment.
+fn with_draft(
+  path: Path,
+  contents: [u8],
+  overwrite: Overwrite,
+  finish: fn(io.File) fails io.Error,
+) -> Locked {
   name = path.name() else fail io.error(path, :invalid)
   folder = match Disk.open_to_change(:path(path)) {
     :ok(opened) => opened
     :failed(reason) => fail io.error(path, reason)
   }
 
-  overwrite: Overwrite = if replacing is none { :nothing } else { :writable }
   handle = open_draft(folder, name.bytes, overwrite) catch reason { fail io.error(path, reason) }
   draft = io.File.of(handle, path.display())
-  publish(draft, path, contents, replacing) catch e {
+  {
+    draft.lock(wait: 0s)
+    draft.add(contents)
+    draft.sync()
+    finish(draft)
+  } catch e {
     _ = Disk.unlink(draft.handle)
     fail e
   }
@@ -125,11 +145,14 @@ fn write_locked(path: Path, contents: [u8], replacing: read Locked?) -> Locked {
 }
 
 // A game that found the book missing keeps out other drafts while it has one, so wait for that.
+const wait_for_rival = 5s
+const pause_between_tries = 50ms
+
 fn open_draft(folder: OpenFile, name: [u8], overwrite: Overwrite) -> OpenFile {
-  for _ in 0..100 {
+  for _ in 0..wait_for_rival.ms() / pause_between_tries.ms() {
     match Disk.draft(folder, name, overwrite, none) {
       :ok(opened) => return opened
-      :failed(:busy) => _ = Timer.sleep(50ms)
+      :failed(:busy) => _ = Timer.sleep(pause_between_tries)
       :failed(reason) => fail reason
     }
   }
@@ -137,13 +160,8 @@ fn open_draft(folder: OpenFile, name: [u8], overwrite: Overwrite) -> OpenFile {
   fail FsError.busy
 }
 
-fn publish(draft: io.File, path: Path, contents: [u8], replacing: read Locked?) {
-  draft.lock(wait: 0s)
-  draft.add(contents)
-  draft.sync()
-
-  // Whatever has been put in the book's place isn't this game's to write over.
-  if replacing is some(current) and not current.is_untouched(path) { fail io.error(path, :changed) }
+// Gives the draft the book's name.
+fn publish(draft: io.File, path: Path) {
   outcome = Disk.publish(draft.handle, even_if_canceled: false, stays_open: true)
   reason: FsError = match outcome {
     :done => return

@@ -212,6 +212,13 @@ test "a save waits for the draft of a rival that found the book missing" {
   expect folder_contents() == [("mine", book_with(19).encode())]
 }
 
+test "a start waits five seconds for a rival's draft, and then says that the book is in use" {
+  for _ in 0..100 { Disk.draft.answer_next(:failed(:busy)) }
+  started = Clock.monotonic()
+  expect open("mine") fails Refusal.in_use
+  expect Clock.monotonic() - started == 5s and folder_contents().is_empty()
+}
+
 test "a name that ends in a slash makes no file" {
   expect save_once("mine/", Book()) fails io.Error { .. }
   expect folder_contents().is_empty()
