@@ -202,20 +202,26 @@ pub fn Attempt.return_to_chalk_mark(edit self) -> Bool {
   true
 }
 
-// Where to send a pupil who can't go on, and whom undoing wouldn't help.
-pub type Retreat = stool | back
+// Where to send a pupil who's stuck: so many steps back, or to a place to begin again from.
+pub type Retreat = undo(Int) | to(Refuge)
+pub type Refuge = stool | chalk_mark
 
-pub fn Attempt.retreat(self) -> Retreat {
-  claim (result is :back) == @can_escape_from_mark()
+pub fn Attempt.refuge(self) -> Refuge {
+  claim (result is :chalk_mark) == @can_escape_from_mark()
 
   mark = @chalk_mark else return :stool
-  if solver.way_out(@house, mark.state) is none { :stool } else { :back }
+  if solver.way_out(@house, mark.state) is none { :stool } else { :chalk_mark }
+}
+
+// The least that gets the pupil out of a corner. Unlike a hint, it doesn't ask if undoing will
+// help.
+pub fn Attempt.nearest_retreat(self) -> Retreat {
+  if @past.is_empty() { :to(@refuge()) } else { :undo(1) }
 }
 
 pub type Hint =
   | steps(List<Move>)  // These begin a shortest quiet way out.
-  | undo(Int)          // There was still a quiet way this many steps ago.
-  | hopeless(Retreat)
+  | stuck(Retreat)     // If it says to undo, there was still a quiet way that many steps ago.
 
 const steps_in_hint = 4
 
@@ -228,17 +234,17 @@ pub fn Attempt.hint(self) -> Hint {
     }
   }
 
-  claim if result is :undo(count) {
+  claim if result is :stuck(:undo(count)) {
     1 <= count <= @past.size and route.can_escape(@house, @past[@past.size - count])
   }
 
   // She doesn't send them back further than she has to: one step fewer would be a dead end still.
-  claim if result is :undo(count) and count > 1 {
+  claim if result is :stuck(:undo(count)) and count > 1 {
     not route.can_escape(@house, @past[@past.size - count + 1])
   }
 
-  claim if result is :hopeless(_) and @past.size > 0 { not route.can_escape(@house, @past[0]) }
-  claim if result is :hopeless(retreat) { (retreat is :back) == @can_escape_from_mark() }
+  claim if result is :stuck(:to(_)) and @past.size > 0 { not route.can_escape(@house, @past[0]) }
+  claim if result is :stuck(:to(refuge)) { (refuge is :chalk_mark) == @can_escape_from_mark() }
 
   if solver.way_out(@house, @state) is some(moves) {
     return :steps(moves.first_items(steps_in_hint))
@@ -246,7 +252,7 @@ pub fn Attempt.hint(self) -> Hint {
 
   // The past is a chain of quiet steps, so the states that have a way out all come first.
   hopeful = @past.partition_point(state => solver.way_out(@house, state) is not none)
-  if hopeful == 0 { :hopeless(@retreat()) } else { :undo(@past.size - hopeful + 1) }
+  :stuck(if hopeful == 0 { :to(@refuge()) } else { :undo(@past.size - hopeful + 1) })
 }
 
 pub fn Attempt.has_quiet_way(self) -> Bool {

@@ -33,10 +33,10 @@ test "a hint leads on, or back out of a dead end, or back to the stool" {
   expect pupil.hint() == :steps([south, south, south, south])
 
   for _ in 0..4 { _ = pupil.step(east) }
-  expect pupil.is_cornered() and pupil.hint() == :undo(4)
+  expect pupil.is_cornered() and pupil.hint() == :stuck(:undo(4))
 
   expect pupil.step(east) == :wrong
-  expect pupil.hint() == :hopeless(:stool)
+  expect pupil.hint() == :stuck(:to(:stool))
 }
 
 test "moves are only retraced if they can be made, with no more wrong notes than Mother heard" {

@@ -90,7 +90,7 @@ expect ["undo2", "undone 2", "u 2", "undo 2 steps e", "undo ２"].all(
 type Count = Size where it >= 1
 
 test "a hint to undo reads back as that many steps, however many" (count: Count) {
-  hint = story.hint(:undo(count))
+  hint = story.hint(:stuck(:undo(count)))
   (_, some(advice)) = hint.cut_text("child. ") else panic("there's no advice")
   expect parse(advice.cut('.').0) == :undo(count)
   expect parse(advice.cut('"').0) == :undo(count)

@@ -1,7 +1,7 @@
 // A week of piano practice: takes a typed line, and returns the lines to print.
 part game_walk, game_score, game_book, game_spec
 
-import ./attempt { Attempt, Retreat, is_chalked_at, is_same_place, is_unmoved, patience }
+import ./attempt { Attempt, Refuge, is_chalked_at, is_same_place, is_unmoved, patience }
 import ./book { Book, Bookmark }
 import ./builder { Week }
 import ./command { Command }
@@ -65,9 +65,7 @@ fn Game.view(self) -> List<Text> {
 
   var lines = screen.draw(@attempt.house, @attempt.state)
   lines.push(story.mother_line(@attempt.mother_nearness, @wrong_notes_today))
-  if @attempt.is_cornered() {
-    lines.push(story.cornered(can_undo: not @attempt.past.is_empty(), retreat: @attempt.retreat()))
-  }
+  if @attempt.is_cornered() { lines.push(story.cornered(@attempt.nearest_retreat())) }
 
   lines
 }

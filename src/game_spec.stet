@@ -83,7 +83,9 @@ spec fn has_undone(before: Game, after: Game, count: Int) -> Bool {
   only_pupil_moved(before, after)
     and is_undone(before.attempt, after.attempt, count)
     and if before.attempt.hint() returns advice {
-      if advice == :undo(count) { route.can_escape(after.attempt.house, after.attempt.state) }
+      if advice == :stuck(:undo(count)) {
+        route.can_escape(after.attempt.house, after.attempt.state)
+      }
     }
 }
 
@@ -167,9 +169,9 @@ spec fn has_shouted(before: Game, after: Game) -> Bool {
 // After a shout that doesn't bring her in, the line above the map says if there's no way on.
 // It names the chalk mark if that has one, and otherwise the stool.
 spec fn warns_if_stranded(now: Attempt, reply: [Text], view: [Text]) -> Bool {
-  every retreat: Retreat {
-    is_just_above(story.no_quiet_way(retreat), view, reply)
-      == (is_stranded(now) and (retreat is :back) == now.can_escape_from_mark())
+  every refuge: Refuge {
+    is_just_above(story.no_quiet_way(refuge), view, reply)
+      == (is_stranded(now) and (refuge is :chalk_mark) == now.can_escape_from_mark())
   }
 }
 

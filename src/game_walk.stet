@@ -72,7 +72,7 @@ fn Game.after_wrong_note(edit self, before: State) -> List<Text> {
   if @attempt.is_caught() {
     @attempt = Attempt(@attempt.house)
   } else if not @attempt.has_quiet_way() {
-    lines.push(story.no_quiet_way(@attempt.retreat()))
+    lines.push(story.no_quiet_way(@attempt.refuge()))
   }
 
   lines + @view()

@@ -1,5 +1,5 @@
 // What the narrator says on any day. Lines fit in 80 columns.
-import ./attempt { Hint, Retreat, patience }
+import ./attempt { Hint, Refuge, Retreat, patience }
 import ./house { Tile }
 import ./music { Piece, Place }
 
@@ -63,24 +63,25 @@ pub const no_book = "You have no practice book. Start with --book FILE to keep o
 pub const nothing_to_undo =
   "There's no more to take back. Type stool to begin again from the piano."
 
-pub table no_quiet_way(retreat: Retreat) -> Str {
-  :stool => "There's no quiet way on from here. Type stool to begin again from the piano."
-  :back  => "There's no quiet way on from here. Type back to return to your chalk mark."
+pub table no_quiet_way(refuge: Refuge) -> Str {
+  :stool      => "There's no quiet way on from here. Type stool to begin again from the piano."
+  :chalk_mark => "There's no quiet way on from here. Type back to return to your chalk mark."
 }
 
-pub table cornered(can_undo: Bool, retreat: Retreat) -> Str {
-  true  | _      => "Every step from here would give you away. Try undo."
-  false | :stool => "Every step from here would give you away. Try stool."
-  false | :back  => "Every step from here would give you away. Try back."
+pub table cornered(retreat: Retreat) -> Str {
+  :undo(_)         => "Every step from here would give you away. Try undo."
+  :to(:stool)      => "Every step from here would give you away. Try stool."
+  :to(:chalk_mark) => "Every step from here would give you away. Try back."
 }
 
 pub fn hint(hint: Hint) -> Text {
   advice = match hint {
     :steps(moves) => "I always went {moves.map(move => move.spelling()).join(" ")}"
     // This gets typed back, so the count can't have the commas that with_noun would put in.
-    :undo(count) => "Not that way, child. Undo {count} {if count == 1 { "step" } else { "steps" }}"
-    :hopeless(:stool) => "Hopeless from there. Back to the stool"
-    :hopeless(:back) => "Hopeless from there. Back to your chalk"
+    :stuck(:undo(count)) =>
+      "Not that way, child. Undo {count} {if count == 1 { "step" } else { "steps" }}"
+    :stuck(:to(:stool)) => "Hopeless from there. Back to the stool"
+    :stuck(:to(:chalk_mark)) => "Hopeless from there. Back to your chalk"
   }
 
   "Great-Aunt Maud's portrait murmurs: \"{advice}.\""
