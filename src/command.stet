@@ -21,7 +21,6 @@ pub fn parse(line: Str) -> Command {
   match typed {
     "" | "look" | "l" => :look
     "undo" => :undo(1)
-    _ if typed.starts_with("undo") => :undo(parse_undo(typed) else return :unknown)
     _ if typed.chars.all(letter => letter == 'u') => :undo(typed.size)
     "stool" => :stool
     "chalk" => :chalk
@@ -30,28 +29,30 @@ pub fn parse(line: Str) -> Command {
     "book" => :book
     "help" | "h" | "?" => :help
     "quit" | "q" => :quit
-    else => :walk(parse_moves(typed) else return :unknown)
+    else => parse_advice(typed) else :unknown
   }
 }
 
-// Returns the N of `undo N`, `undo N step` or `undo N steps`. It may end in a full stop, as
-// Maud's hint does.
-fn parse_undo(typed: Str) -> Size? {
-  digits = match typed.trim_suffix(".").words().list() {
-    ["undo", number] | ["undo", number, "step" | "steps"] => number
-    else => return none
+// Reads the two kinds of line that Maud's hint can give. Like her hint, they may end in a full
+// stop.
+fn parse_advice(typed: Str) -> Command? {
+  words = typed.trim_suffix(".").words().list()
+  match words {
+    ["undo", digits] | ["undo", digits, "step" | "steps"] => :undo(try parse_count(digits))
+    else => :walk(try parse_moves(words))
   }
+}
 
+fn parse_count(digits: Str) -> Size? {
   // No walk is as long as the largest Size, so any count from there up does the same thing.
   count = try digits.bytes.parse_size_clamped()
   if count > 0 { count } else { none }
 }
 
-// One slip spoils the whole line, so that a typing mistake never moves anyone. It may end in a full
-// stop, as Maud's hint does.
-fn parse_moves(typed: Str) -> List<Move>? {
+// One slip spoils the whole line, so that a typing mistake never moves anyone.
+fn parse_moves(words: [Str]) -> List<Move>? {
   var moves = List<Move>(), intent = Intent.carry_on
-  for letter in typed.trim_suffix(".").words().map(word => abbreviated(word)).join("").chars {
+  for letter in words.map(word => abbreviated(word)).join("").chars {
     if letter == 'r' and intent is :carry_on {
       intent = :go_back
       continue

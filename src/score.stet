@@ -2,6 +2,7 @@
 import bytes { Bytes }
 import ./builder { Week }
 import ./days { Day }
+import ./wording { capitalized, counted }
 
 pub data Score {
   steps: Size,
@@ -23,9 +24,6 @@ pub fn Score.summary(self) -> Text {
   star = if @has_gold_star() { ", gold star" } else { "" }
   "{steps}, {counted(@wrong_notes, "wrong note")}, {counted(@hints, "hint")}{star}"
 }
-
-// Unlike with_noun, this puts no commas in the number.
-fn counted(count: Int, noun: Str) -> Text { "{count} {noun}{if count == 1 { "" } else { "s" }}" }
 
 pub type Bests { pub readonly scores: Map<(Week, Day), Score> }
 
@@ -71,5 +69,3 @@ pub fn Bests.listing(self) -> List<Text> {
     "Week {week} {capitalized(day.name)}: {entry.value.summary()}"
   })
 }
-
-fn capitalized(word: Str) -> Text { word[..1].upper_ascii() + word[1..] }

@@ -2,6 +2,7 @@
 import ./attempt { Hint, Refuge, Retreat, patience }
 import ./house { Tile }
 import ./music { Piece, Place }
+import ./wording { counted }
 
 pub fn title(week: Int) -> Text { "THE FLOORBOARDS KNOW THE TUNE (week {week})" }
 
@@ -77,9 +78,7 @@ pub table cornered(retreat: Retreat) -> Str {
 pub fn hint(hint: Hint) -> Text {
   advice = match hint {
     :steps(moves) => "I always went {moves.map(move => move.spelling()).join(" ")}"
-    // This gets typed back, so the count can't have the commas that with_noun would put in.
-    :stuck(:undo(count)) =>
-      "Not that way, child. Undo {count} {if count == 1 { "step" } else { "steps" }}"
+    :stuck(:undo(count)) => "Not that way, child. Undo {counted(count, "step")}"
     :stuck(:to(:stool)) => "Hopeless from there. Back to the stool"
     :stuck(:to(:chalk_mark)) => "Hopeless from there. Back to your chalk"
   }
