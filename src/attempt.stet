@@ -1,6 +1,5 @@
 // One try at sneaking out of one house, with Mother listening.
 import ./house { Direction, House }
-import ./music
 import ./route
 import ./solver
 import ./walk { Move, Outcome, State }
@@ -43,9 +42,9 @@ spec fn can_retrace(house: House, moves: [Move], mother_nearness: Int) -> Bool {
 }
 
 pub fn Attempt.new(take house: House) -> Attempt {
-  claim result.mother_nearness == 0 and result.state.place == music.top
   claim result.house == old house
     and result.state == walk.start(old house)
+    and result.mother_nearness == 0
     and result.past.is_empty()
     and result.moves.is_empty()
     and result.chalk_mark is none

@@ -22,7 +22,6 @@ const max_retunings = 60
 pub fn build(week: Week, day: Day) -> House {
   // Every house has a way out that arouses no suspicion.
   claim any moves: List<Move> { solver.escapes_quietly(result, walk.start(result), moves) }
-  claim any moves: List<Move> { route.escapes(result, walk.start(result), moves) }
   claim is_hard(result)
   claim is_retuned(day.untuned_house(), result)
 

@@ -38,7 +38,6 @@ pub spec fn is_way(house: House, from: State, moves: [Move], style: Style) -> Bo
 // plain step wouldn't do the same.
 pub fn way_out(house: House, from: State, style: Style = :any_way) -> List<Move>? {
   claim if result is some(moves) { escapes_quietly(house, from, moves) }
-  claim if result is some(moves) { route.escapes(house, from, moves) }
 
   // No way is missed, and none is shorter.
   claim every other: List<Move> {
