@@ -371,16 +371,6 @@ test "a bookmark is refused if its chalk mark is through a wall, or past an unhe
   expect Game.resume(Bookmark { ..bookmark, chalk_mark }, Bests()) is none
 }
 
-test "a resumed game opens with that day's heading, and the map as it was left" {
-  var game = Game(42, :monday, Bests())
-  for line in [mauds_way, "sn"] { _ = game.type(line) }
-  opening = stopped(game).reopening().join("\n")
-  expect opening.contains("(week 42)") and opening.contains("\nTUESDAY: ")
-  expect opening.ends_with(
-    "\"London Bridge\"\nYou find your place in the practice book.\n{game.type("look")}"
-  )
-}
-
 // What an opening says above the map has to agree with the screen below it.
 fn check_opening(opening: [Text]) {
   (words, some(shown)) = opening.join("\n").cut_text(" ┌") else panic("there's no map")
@@ -392,14 +382,15 @@ fn check_opening(opening: [Text]) {
 }
 
 test "no opening misplaces Mother or the cat" (week: Week, day: Day, turns: [Turn; 10]) {
-  set_time_limit(120s)  // Each run builds a house or more.
+  set_time_limit(120s)  // Each stop builds the house again.
   var game = Game(week, day, Bests())
   check_opening(game.opening())
   for turn in turns {
     _ = game.respond(game.command_for(turn))
     if game.is_over { return }
-    check_opening(game.reopening())
-    expect game.reopening().join("\n") == """
+    opening = stopped(game).reopening()
+    check_opening(opening)
+    expect opening.join("\n") == """
       THE FLOORBOARDS KNOW THE TUNE (week {week})
 
       {game.day.name.upper_ascii()}: "{game.day.title}"
