@@ -2,11 +2,12 @@ import codec
 import ./command
 import ./game { Game }
 import ./score { Score }
+import ./week_42 { monday_way }
 
 // A book with a best, a finished day, a wrong note, something to undo and a chalk mark.
 fn used_book() -> Book {
   var game = Game(42, :monday, Bests())
-  for line in ["eeneesseesnenesneee", "hint", "sn", "stool", "see", "chalk"] {
+  for line in [monday_way, "hint", "sn", "stool", "see", "chalk"] {
     _ = game.respond(command.parse(line))
   }
 

@@ -1,6 +1,7 @@
 import ./house { House }
 import ./music { Piece }
 import ./solver
+import ./week_42 { monday_dead_end, monday_way, tuesday_way }
 
 // A Monday in a house that the test has drawn.
 fn game_in(drawing: Str, score: Str) -> Game {
@@ -241,10 +242,7 @@ test "the opening and the help fit in 80 columns" {
   expect text.lines().all(line => line.char_count() <= 80)
 }
 
-// The shortest quiet way out of Monday's house in week 42.
-const mauds_way = "eeneesseesnenesneee"
-
-// Types the lines on that Monday, with a new practice book, and returns the last reply.
+// Types the lines on Monday of week 42, with a new practice book, and returns the last reply.
 fn scored(lines: [Str]) -> Text {
   var game = Game(42, :monday, Bests()), reply = ""
   for line in lines { reply = game.type(line) }
@@ -252,7 +250,7 @@ fn scored(lines: [Str]) -> Text {
 }
 
 test "with a practice book, the day's score follows the line about Mother" {
-  expect scored([mauds_way]).contains("""
+  expect scored([monday_way]).contains("""
     Nobody suspects a thing.
     Today: 19 steps (Maud 19), 0 wrong notes, 0 hints, gold star
 
@@ -262,7 +260,7 @@ test "with a practice book, the day's score follows the line about Mother" {
 
 test "bumps, undone steps and those before the stool don't count, and nor do other questions" {
   before = each("w", "een,uuu", "een,undo 99", "een,stool", "look,book,help,xyzzy")
-  expect scored(before.split(',').list() + [mauds_way]).contains("0 hints, gold star")
+  expect scored(before.split(',').list() + [monday_way]).contains("0 hints, gold star")
 }
 
 test "a wrong step counts, and so do the steps that led to it" {
@@ -274,36 +272,35 @@ test "a wrong step counts, and so do the steps that led to it" {
 }
 
 test "being caught starts the steps again, but not the wrong notes or the hints" {
-  reply = scored(["hint", "s", "stool", "s", "stool", "s", mauds_way])
+  reply = scored(["hint", "s", "stool", "s", "stool", "s", monday_way])
   expect reply.contains("supper.\nToday: 19 steps (Maud 19), 3 wrong notes, 1 hint\n")
 }
 
 test "after back, the steps that count are those to the chalk mark and those from it" {
   detour = each("eesse", "undo 3", "stool", "stool,ee,back,ee")
-  expect scored(["een", "chalk"] + detour.split(',').list() + ["back", mauds_way[3..]])
+  expect scored(["een", "chalk"] + detour.split(',').list() + ["back", monday_way[3..]])
     .contains("Today: 19 steps (Maud 19), 0 wrong notes, 0 hints, gold star\n")
 
   // Marking time for two calls leaves the rest of Maud's way as it was.
-  expect scored(["ee", "we".repeat(7), "chalk", "stool", "back", mauds_way[2..]])
+  expect scored(["ee", "we".repeat(7), "chalk", "stool", "back", monday_way[2..]])
     .contains("Today: 33 steps (Maud 19), 0 wrong notes, 0 hints\n")
 }
 
 test "back takes no wrong note or hint off the score" {
-  reply = scored(["chalk", "hint", "s", "back", mauds_way])
+  reply = scored(["chalk", "hint", "s", "back", monday_way])
   expect reply.contains("supper.\nToday: 19 steps (Maud 19), 1 wrong note, 1 hint\n")
 }
 
 test "every hint counts, whatever Maud answers" {
-  reply = scored(["hint", "eeneswsww", "hint", "stool", "eeneesss", "hint", "stool", mauds_way])
+  reply =
+    scored(["hint", monday_dead_end, "hint", "stool", "eeneesss", "hint", "stool", monday_way])
   expect reply.contains("Today: 19 steps (Maud 19), 1 wrong note, 3 hints\n")
 }
 
 test "each day is scored afresh, and book lists the bests straight above the map" {
   var game = Game(42, :monday, Bests())
   expect game.type("book") == "Nothing in the book yet.\n{game.type("look")}"
-  for line in ["hint", mauds_way, "seeneeeeesnneeeesssseswwwsswwnwnwswwwwww"] {
-    _ = game.type(line)
-  }
+  for line in ["hint", monday_way, tuesday_way] { _ = game.type(line) }
 
   expect game.type("book") == """
     Week 42 Monday: 19 steps (Maud 19), 0 wrong notes, 1 hint
@@ -314,7 +311,7 @@ test "each day is scored afresh, and book lists the bests straight above the map
 
 test "without a practice book, nothing is scored" {
   var game = Game(42, :monday)
-  expect not game.type(mauds_way).contains("Today:")
+  expect not game.type(monday_way).contains("Today:")
   expect game.type("book")
     == "You have no practice book. Start with --book FILE to keep one.\n{game.type("look")}"
 }

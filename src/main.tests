@@ -3,6 +3,7 @@ import sim
 import server/scenarios {
   HostProcess, read_file, read_file_bytes, run_command, start_command, write_file,
 }
+import ./week_42 { friday_way, monday_dead_end, monday_way, tuesday_way, wednesday_to_cat }
 
 fn with_tool(scene: fn()) { scenarios.run(main, autostart: false, scene) }
 
@@ -70,7 +71,7 @@ test "with no week given, it isn't always the same one" with scenarios {
 
 test "Mother remembers catching the pupil, upstairs and at the way out" with scenarios {
   with_tool(() => {
-    run = run_command("--week 42", input: "s\nstool\ns\nstool\ns\neeneesseesnenesneee\n")
+    run = run_command("--week 42", input: "s\nstool\ns\nstool\ns\n{monday_way}\n")
     (_, some(caught)) = run.stdout.cut_text("marched back") else panic("she never came in")
     (monday, some(tuesday)) = caught.cut_text("TUESDAY") else panic("Monday never ended")
     expect monday.contains("\nMother  upstairs, with her door open\n")
@@ -82,8 +83,7 @@ test "Mother remembers catching the pupil, upstairs and at the way out" with sce
 test "the wrong notes before and after being caught are counted together" with scenarios {
   with_tool(() => {
     slips = "ee\nstool\nee\nstool\ns\nen\nundo\nstool\nee\nstool\n"
-    way_out = "eneeessseennenenwnwnnwwnenwwwssswwsswseeesseseeeeeneseneeeeeeenreswnnwwnwwswwww"
-    run = run_command("--week 42 --day friday", input: slips + way_out)
+    run = run_command("--week 42 --day friday", input: slips + friday_way)
     (_, some(caught)) = run.stdout.cut_text("marched back") else panic("she never came in")
     expect caught.count("\nMother  upstairs, with her door open\n") == 4
     expect caught.count("\nMother  on the stairs, listening\n") == 2
@@ -114,7 +114,7 @@ test "a hint to undo can be typed back" with scenarios {
 
 test "so can a hint to undo more than a thousand steps" with scenarios {
   with_tool(() => {
-    dead_end = "eeneswsww" + "ns".repeat(600)
+    dead_end = monday_dead_end + "ns".repeat(600)
     said = replies("--week 42", [dead_end, "hint", "Undo 1201 steps", "hint"])
     expect said[2].contains("Undo 1201 steps.") and said[4].contains("I always went")
   })
@@ -222,8 +222,17 @@ test "a chalk mark outlasts stool and undo, and brings back what I could undo" w
 
 test "back puts back the cat, or what was left of his music" with scenarios {
   with_tool(() => {
-    to_cat = "enseeneseseeenseersneeneswneesssswwwwww"
-    lines: List<Str> = [to_cat, "chalk", "sw", "back", "sw", "chalk", "stool", "back", "swww"]
+    lines: List<Str> = [
+      wednesday_to_cat,
+      "chalk",
+      "sw",
+      "back",
+      "sw",
+      "chalk",
+      "stool",
+      "back",
+      "swww",
+    ]
     said = replies("--week 42 --day wednesday", lines)
     expect said[3].starts_with("You shove Czerny") and said[4] == tiptoed + screen_of(said[1])
     expect said[5].starts_with("Czerny meets the keys") and said[5].contains("Coming  & * & & E")
@@ -247,7 +256,7 @@ test "a new chalk mark replaces the old one, and a line with more on it does not
 
 test "getting out rubs out the chalk mark, and so does being caught" with scenarios {
   with_tool(() => {
-    left = replies("--week 42", ["eeneesseesnenesnee", "chalk", "stool", "back", "e", "back"])
+    left = replies("--week 42", [monday_way[..18], "chalk", "stool", "back", "e", "back"])
     expect left[5].starts_with("TUESDAY") and left[6] == no_mark + screen_of(left[5])
 
     caught = replies("--week 42", ["ee", "chalk", "stool", "s", "stool", "s", "stool", "s", "back"])
@@ -292,11 +301,6 @@ test "advice to undo stays, even with a good chalk mark" with scenarios {
   })
 }
 
-// The shortest quiet ways out of three of week 42's houses.
-const monday_way = "eeneesseesnenesneee"
-const tuesday_way = "seeneeeeesnneeeesssseswwwsswwnwnwswwwwww"
-const friday_way = "eneeessseennenenwnwnnwwnenwwwssswwsswseeesseseeeeeneseneeeeeeenreswnnwwnwwswwww"
-
 const found_place = "\nYou find your place in the practice book.\n ┌"
 
 // Plays these lines with the book called mine, and returns all that's printed.
@@ -311,7 +315,7 @@ test "a book keeps my place and my bests from one start to the next" with scenar
     first = practice("--week 42", ["book", "eenee", "hint", "quit"])
     expect first.contains("\n\nNothing in the book yet.\n ┌") and not first.contains(found_place)
 
-    second = practice("", ["undo 2 steps.", "eesseesnenesneee", "book", "sn"])
+    second = practice("", ["undo 2 steps.", monday_way[3..], "book", "sn"])
     expect second.contains("Row\"{found_place}") and second.contains("* on step 2 from here")
     expect second.contains("\n\nMother: \"You always did have trouble with that bar.\"\n")
     expect second.contains("a thing.\nToday: 19 steps (Maud 19), 0 wrong notes, 1 hint\n\nTUESDAY")
@@ -362,11 +366,7 @@ test "a book keeps my place and my bests from one start to the next" with scenar
 test "a game that carries on opens with four lines, and then the screen" with scenarios {
   (options, lines, heading) = each(
     ("--week 42", "s\nstool\ns", `MONDAY: "Lightly Row"`),
-    (
-      "--week 42 --day wednesday",
-      "enseeneseseeenseersneeneswneesssswwwwwwsw",
-      `WEDNESDAY: "Ode to Joy"`,
-    ),
+    ("--week 42 --day wednesday", "{wednesday_to_cat}sw", `WEDNESDAY: "Ode to Joy"`),
   )
   with_tool(() => {
     left = practice(options, [lines]).split_text("\n\n").last() else panic("there's no reply")
