@@ -1,3 +1,4 @@
+import ./player { advised_steps, advised_undo }
 import ./story
 
 test "steps can be letters or words, in either case" {
@@ -91,14 +92,14 @@ type Count = Size where it >= 1
 
 test "a hint to undo reads back as that many steps, however many" (count: Count) {
   hint = story.hint(:stuck(:undo(count)))
-  (_, some(advice)) = hint.cut_text("child. ") else panic("there's no advice")
-  expect parse(advice.cut('.').0) == :undo(count)
-  expect parse(advice.cut('"').0) == :undo(count)
+  advice = advised_undo(hint) else panic("there's no advice")
+  expect parse(advice.trim_suffix(".")) == :undo(count)
+  expect parse(advice) == :undo(count)
 }
 
 test "a hint's steps read back as she gives them" (first: Move, rest: List<Move>) {
   moves = [first] + rest
   hint = story.hint(:steps(moves))
-  (_, some(advice)) = hint.cut_text("I always went ") else panic("there's no advice")
-  expect parse(advice.cut('"').0) == :walk(moves)
+  advice = advised_steps(hint) else panic("there's no advice")
+  expect parse(advice) == :walk(moves)
 }

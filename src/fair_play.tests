@@ -4,6 +4,7 @@ import ./builder { Week }
 import ./days { Day }
 import ./command
 import ./game { Game }
+import ./player { advised_steps, advised_undo }
 
 type Way = n | e | s | w
 
@@ -87,7 +88,7 @@ fn Screen.is_safe(self, symbol: Char) -> Bool {
 }
 
 // Types a line. The reply may put Mother only where the Mother line had her before, or has her now.
-fn Game.type(edit self, line: Str) -> Text {
+fn Game.type_watching_mother(edit self, line: Str) -> Text {
   before = @respond(:look).join("\n")
   reply = @respond(command.parse(line)).join("\n")
   for place in ["upstairs", "on the stairs", "outside the door"] {
@@ -103,6 +104,10 @@ fn mother_is(place: Str, screen: Str) -> Bool {
   screen.lines().any(line => line.starts_with("Mother  ") and line.contains(place))
 }
 
+fn maud_has_steps(edit game: Game) -> Bool {
+  advised_steps(game.type_watching_mother("hint")) is not none
+}
+
 // The reason for a shout has to give the coming notes, as far as the first one that was missed.
 fn check_reason(reply: Str, before: Screen, symbol: Char) {
   (_, some(rest)) = reply.cut_text("with the tune at ") else panic("no reason is given")
@@ -114,10 +119,10 @@ fn check_reason(reply: Str, before: Screen, symbol: Char) {
 
 // Takes one step, and checks the reply against what the screen had promised.
 fn check_step(edit game: Game, way: Way, goes_back: Bool) {
-  before = read_screen(game.type("look"))
+  before = read_screen(game.type_watching_mother("look"))
   expect before.steps().find("*") == before.steps_to_call - 1
 
-  reply = game.type("{if goes_back { "r" } else { "" }}{way.name}")
+  reply = game.type_watching_mother("{if goes_back { "r" } else { "" }}{way.name}")
   target = before.target(way) else {
     expect read_screen(reply) == before
     return
@@ -129,7 +134,7 @@ fn check_step(edit game: Game, way: Way, goes_back: Bool) {
 
   // After a shout, and at no other time, the player is told if Maud has no way on to offer.
   expect reply.contains("no quiet way")
-    == (reply.contains("From the top!") and not game.type("hint").contains("I always went "))
+    == (reply.contains("From the top!") and not maud_has_steps(edit game))
   if symbol == '>' or reply.contains("marched back") { return }
 
   after = read_screen(reply)
@@ -148,18 +153,17 @@ type Turn = stray(Way, goes_back: Bool) | follow_hints(u8)
 
 // Types back a hint to undo, if that's what this is. The next hint then has to lead on.
 fn obey_undo(edit game: Game, hint: Str) -> Bool {
-  (_, some(advice)) = hint.cut_text("Not that way, child. ") else return false
-  _ = game.type(advice.cut('.').0)
-  expect game.type("hint").contains("I always went ")
+  _ = game.type_watching_mother(advised_undo(hint) else return false)
+  expect maud_has_steps(edit game)
   true
 }
 
 fn follow_hint(edit game: Game) {
-  hint = game.type("hint")
+  hint = game.type_watching_mother("hint")
   if obey_undo(edit game, hint) { return }
 
-  (_, some(route)) = hint.cut_text("I always went ") else {
-    _ = game.type("stool")
+  route = advised_steps(hint) else {
+    _ = game.type_watching_mother("stool")
     return
   }
 
@@ -186,7 +190,9 @@ test "each step beside a whole week's way out does what the screen said it would
     for way in Way.all {
       var stray = copy game
       check_step(edit stray, way, goes_back: false)
-      if not stray.is_over { _ = obey_undo(edit stray, stray.type("hint")) }
+      if not stray.is_over {
+        _ = obey_undo(edit stray, stray.type_watching_mother("hint"))
+      }
     }
 
     follow_hint(edit game)
@@ -196,14 +202,14 @@ test "each step beside a whole week's way out does what the screen said it would
 // Makes one wrong note, as near to the stool as it can, and goes back there.
 fn bring_mother_nearer(edit game: Game) {
   loop {
-    screen = read_screen(game.type("look"))
+    screen = read_screen(game.type_watching_mother("look"))
     wrong_way = Way.all.first_where(way => {
       screen.target(way) is some(place) and not screen.is_safe(screen.at(place))
     })
 
     if wrong_way is some(way) {
       check_step(edit game, way, goes_back: false)
-      _ = game.type("stool")
+      _ = game.type_watching_mother("stool")
       return
     }
 
@@ -219,7 +225,7 @@ test "all week, nothing that's said puts Mother where she isn't" {
 
     for line in ["help", "undo", "xyzzy", "quit"] {
       var aside = copy game
-      _ = aside.type(line)
+      _ = aside.type_watching_mother(line)
     }
 
     while not game.is_over and game.day == day { follow_hint(edit game) }
@@ -243,8 +249,8 @@ fn mother_after(shouts: Int) -> Str {
 // next morning may forget a shout.
 fn leave(edit game: Game, shouts: Int) -> Text {
   loop {
-    (_, some(route)) = game.type("hint").cut_text("I always went ") else panic("no way out")
-    reply = game.type(route.cut('.').0)
+    hint = game.type_watching_mother("hint")
+    reply = game.type_watching_mother(advised_steps(hint) else panic("no way out"))
     today = reply.cut_text("\n\n").0
     if shouts > 0 { expect not today.contains("suspect") }
     if today != reply { return reply }
@@ -259,7 +265,7 @@ test "no wrong note is forgotten that day, or held over" (week: Week, slips: [Sl
     for heard in 0..=shouts {
       if heard > 0 { bring_mother_nearer(edit game) }
       for line in ["look", "undo", "stool"] {
-        expect game.type(line).lines().has("Mother  {mother_after(heard)}")
+        expect game.type_watching_mother(line).lines().has("Mother  {mother_after(heard)}")
       }
     }
 
@@ -275,7 +281,10 @@ test "no wrong note is forgotten that day, or held over" (week: Week, slips: [Sl
 // The screens that a player would see now, and after undoing more and more.
 fn screens_behind(take game: Game) -> List<Screen> {
   var screens = List<Screen>()
-  for line in ["look", "undo", "undo 3", "undo 9999"] { screens.push(read_screen(game.type(line))) }
+  for line in ["look", "undo", "undo 3", "undo 9999"] {
+    screens.push(read_screen(game.type_watching_mother(line)))
+  }
+
   screens
 }
 
@@ -299,8 +308,8 @@ test "back shows what chalk did, until I'm out or caught" (week: Week, day: Day,
   for tried in tries {
     for line in tried.lines() {
       before = screens_behind(game)
-      var reply = game.type(line)
-      if reply.cut_text("I always went ").1 is some(route) { reply = game.type(route.cut('.').0) }
+      var reply = game.type_watching_mother(line)
+      if advised_steps(reply) is some(route) { reply = game.type_watching_mother(route) }
       if game.is_over { return }
 
       if reply.contains("From the top") { shouts += 1 }
@@ -325,7 +334,7 @@ fn check_retreat(take game: Game, reply: Str) {
   if not names_stool and not names_mark { return }
 
   mark_will_do =
-    game.type("back").starts_with("You tiptoe") and game.type("hint").contains("I always went ")
+    game.type_watching_mother("back").starts_with("You tiptoe") and maud_has_steps(edit game)
   expect names_mark == mark_will_do and names_stool != mark_will_do
 }
 
@@ -337,9 +346,9 @@ test "I'm sent to my chalk mark, and not the stool, exactly when it has a quiet 
   set_time_limit(120s)  // Each hint searches the house.
   var game = Game(week, day)
   for line in tries.flat_map(tried => tried.lines()) {
-    reply = game.type(line)
+    reply = game.type_watching_mother(line)
     check_retreat(game, reply)
-    if reply.cut_text("I always went ").1 is some(route) { _ = game.type(route.cut('"').0) }
+    if advised_steps(reply) is some(route) { _ = game.type_watching_mother(route) }
     if game.is_over { return }
   }
 }
