@@ -4,9 +4,7 @@ import ./builder { Week }
 import ./days { Day }
 import ./command
 import ./game { Game }
-import ./player { advised_steps, advised_undo }
-
-type Way = n | e | s | w
+import ./player { Step, Turn, Way, advised_steps, advised_undo, obeying, play, steps_in }
 
 type Screen {
   map: List<List<Char>>,
@@ -117,15 +115,15 @@ fn check_reason(reply: Str, before: Screen, symbol: Char) {
   expect named == before.notes()[..missed + 1]
 }
 
-// Takes one step, and checks the reply against what the screen had promised.
-fn check_step(edit game: Game, way: Way, goes_back: Bool) {
+// Takes one step, and checks the reply against what the screen had promised. Returns the reply.
+fn check_step(edit game: Game, step: Step) -> Text {
   before = read_screen(game.type_watching_mother("look"))
   expect before.steps().find("*") == before.steps_to_call - 1
 
-  reply = game.type_watching_mother("{if goes_back { "r" } else { "" }}{way.name}")
-  target = before.target(way) else {
+  reply = game.type_watching_mother(step.spelling())
+  target = before.target(step.way) else {
     expect read_screen(reply) == before
-    return
+    return reply
   }
 
   symbol = before.at(target)
@@ -135,53 +133,56 @@ fn check_step(edit game: Game, way: Way, goes_back: Bool) {
   // After a shout, and at no other time, the player is told if Maud has no way on to offer.
   expect reply.contains("no quiet way")
     == (reply.contains("From the top!") and not maud_has_steps(edit game))
-  if symbol == '>' or reply.contains("marched back") { return }
+  if symbol == '>' or reply.contains("marched back") { return reply }
 
   after = read_screen(reply)
   expect after.pupil() == target
   if before.steps_to_call > 1 { expect after.steps_to_call == before.steps_to_call - 1 }
 
   first = before.steps()[0]
-  is_as_shown = first == "*" or first == "&" or (first == "{symbol}" and not goes_back)
+  is_as_shown = first == "*" or first == "&" or (first == "{symbol}" and not step.goes_back)
   if is_as_shown and symbol != '&' {
     expect after.steps()[..after.steps().size - 1] == before.steps()[1..]
   }
+
+  reply
 }
 
-// Following hints takes the player deep into the house, where a stray step can try anything.
-type Turn = stray(Way, goes_back: Bool) | follow_hints(u8)
+// Types a line, and checks any steps in it one at a time. Returns the last reply.
+fn check_line(edit game: Game, line: Str) -> Text {
+  var reply = ""
+  if steps_in(line) is some(steps) {
+    for step in steps {
+      if not game.is_over { reply = check_step(edit game, step) }
+    }
+  } else {
+    reply = game.type_watching_mother(line)
 
-// Types back a hint to undo, if that's what this is. The next hint then has to lead on.
-fn obey_undo(edit game: Game, hint: Str) -> Bool {
-  _ = game.type_watching_mother(advised_undo(hint) else return false)
-  expect maud_has_steps(edit game)
-  true
+    // Only Maud writes Undo with a capital. After that advice, her next hint has to lead on.
+    if line.starts_with("Undo") { expect maud_has_steps(edit game) }
+  }
+
+  reply
 }
 
+// Does as Maud says, but takes only the first of her steps.
 fn follow_hint(edit game: Game) {
   hint = game.type_watching_mother("hint")
-  if obey_undo(edit game, hint) { return }
-
-  route = advised_steps(hint) else {
-    _ = game.type_watching_mother("stool")
-    return
+  line = obeying(hint)
+  if steps_in(line) is some(steps) {
+    _ = check_step(edit game, steps[0])
+  } else {
+    _ = check_line(edit game, line)
   }
-
-  goes_back = route.starts_with("r")
-  way = Way.from_name(route.trim_prefix("r")[..1]) else panic("that's no direction")
-  check_step(edit game, way, goes_back)
 }
 
-test "every step does what the screen said it would" (week: Week, day: Day, turns: [Turn; 12]) {
+// The other turns would keep taking the player back from the far rooms.
+type Onward = Turn where it is :follow_maud(_) | :stray(_, _)
+
+test "every step does what the screen said it would" (week: Week, day: Day, turns: [Onward; 12]) {
+  set_time_limit(120s)  // Each hint searches the house.
   var game = Game(week, day)
-  for turn in turns {
-    match turn {
-      :stray(way, goes_back) => if not game.is_over { check_step(edit game, way, goes_back) }
-      :follow_hints(count) => for _ in 0..count % 32 {
-        if not game.is_over { follow_hint(edit game) }
-      }
-    }
-  }
+  play(turns, line => check_line(edit game, line))
 }
 
 test "each step beside a whole week's way out does what the screen said it would" {
@@ -189,10 +190,10 @@ test "each step beside a whole week's way out does what the screen said it would
   while not game.is_over {
     for way in Way.all {
       var stray = copy game
-      check_step(edit stray, way, goes_back: false)
-      if not stray.is_over {
-        _ = obey_undo(edit stray, stray.type_watching_mother("hint"))
-      }
+      _ = check_step(edit stray, Step { way })
+      if stray.is_over { continue }
+      hint = stray.type_watching_mother("hint")
+      if advised_undo(hint) is some(line) { _ = check_line(edit stray, line) }
     }
 
     follow_hint(edit game)
@@ -208,7 +209,7 @@ fn bring_mother_nearer(edit game: Game) {
     })
 
     if wrong_way is some(way) {
-      check_step(edit game, way, goes_back: false)
+      _ = check_step(edit game, Step { way })
       _ = game.type_watching_mother("stool")
       return
     }
@@ -288,42 +289,30 @@ fn screens_behind(take game: Game) -> List<Screen> {
   screens
 }
 
-type Try = chalk | back | undo | stool | slip | stray(Way) | follow_hints(u8)
-
-fn Try.lines(self) -> List<Text> {
-  match self {
-    :chalk => ["chalk"]
-    :back => ["back"]
-    :undo => ["undo 2"]
-    :stool => ["stool"]
-    :slip => ["nesw", "swne"]
-    :stray(way) => [way.name]
-    :follow_hints(count) => List.filled(count % 16, Text("hint"))
-  }
-}
-
-test "back shows what chalk did, until I'm out or caught" (week: Week, day: Day, tries: [Try; 16]) {
+test "back shows what chalk did, until I'm out or caught" (
+  week: Week,
+  day: Day,
+  turns: [Turn; 21],
+) {
   set_time_limit(120s)  // Each hint searches the house.
   var game = Game(week, day), chalked: List<Screen>? = none, shouts = 0
-  for tried in tries {
-    for line in tried.lines() {
-      before = screens_behind(game)
-      var reply = game.type_watching_mother(line)
-      if advised_steps(reply) is some(route) { reply = game.type_watching_mother(route) }
-      if game.is_over { return }
+  play(turns, line => {
+    before = screens_behind(game)
+    reply = game.type_watching_mother(line)
+    if game.is_over { return reply }
 
-      if reply.contains("From the top") { shouts += 1 }
-      if reply.contains("marched back") { chalked = none }
-      if reply.contains("\n\n") { (chalked, shouts) = (none, 0) }  // It's the next morning.
-      if line == "chalk" { chalked = before }
-      if line == "back" {
-        expect reply.starts_with("You tiptoe") == (chalked is not none)
-      }
-
-      if line is "chalk" | "back" { expect screens_behind(game) == (chalked else before) }
-      expect reply.lines().has("Mother  {mother_after(shouts)}")
+    if reply.contains("From the top") { shouts += 1 }
+    if reply.contains("marched back") { chalked = none }
+    if reply.contains("\n\n") { (chalked, shouts) = (none, 0) }  // It's the next morning.
+    if line == "chalk" { chalked = before }
+    if line == "back" {
+      expect reply.starts_with("You tiptoe") == (chalked is not none)
     }
-  }
+
+    if line is "chalk" | "back" { expect screens_behind(game) == (chalked else before) }
+    expect reply.lines().has("Mother  {mother_after(shouts)}")
+    reply
+  })
 }
 
 // Asks Maud from the chalk mark, to find out where this reply should send the player.
@@ -341,14 +330,13 @@ fn check_retreat(take game: Game, reply: Str) {
 test "I'm sent to my chalk mark, and not the stool, exactly when it has a quiet way out" (
   week: Week,
   day: Day,
-  tries: [Try; 16],
+  turns: [Turn; 21],
 ) {
   set_time_limit(120s)  // Each hint searches the house.
   var game = Game(week, day)
-  for line in tries.flat_map(tried => tried.lines()) {
+  play(turns, line => {
     reply = game.type_watching_mother(line)
     check_retreat(game, reply)
-    if advised_steps(reply) is some(route) { _ = game.type_watching_mother(route) }
-    if game.is_over { return }
-  }
+    reply
+  })
 }

@@ -1,5 +1,6 @@
 import ./house { House }
 import ./music { Piece }
+import ./player { Turn, play }
 import ./solver
 import ./week_42 { monday_dead_end, monday_way, tuesday_way }
 
@@ -325,33 +326,17 @@ fn stopped(take game: Game) -> Game {
   Game.resume(bookmark, kept.bests) else panic("the bookmark was refused")
 }
 
-// Following Maud takes the pupil deep into the house, past the cat, and on to the next day.
-type Turn = follow_maud(steps: u8) | stray(Move) | undo(u8) | stool | chalk | back | hint | book
-
-fn Game.command_for(self, turn: Turn) -> Command {
-  match turn {
-    :follow_maud(steps) => {
-      moves = solver.way_out(@attempt.house, @attempt.state) else return :stool
-      :walk(moves.first_items(steps))
-    }
-    :stray(move) => :walk([move, move])
-    :undo(count) => :undo(count % 8)
-    :stool => :stool
-    :chalk => :chalk
-    :back => :back
-    :hint => :hint
-    :book => :book
-  }
-}
-
-test "stopping after every line changes no reply" (week: Week, day: Day, turns: [Turn; 10]) {
+test "stopping before every turn changes no reply" (week: Week, day: Day, turns: [Turn; 12]) {
   set_time_limit(120s)  // Each stop builds the house again.
   var steady = Game(week, day, Bests()), stopping = copy steady
   for turn in turns {
     if steady.is_over { return }
     stopping = stopped(stopping)
-    typed = steady.command_for(turn)
-    expect stopping.respond(typed) == steady.respond(typed) and stopping == steady
+    play([turn], line => {
+      reply = steady.type(line)
+      expect stopping.type(line) == reply and stopping == steady
+      reply
+    })
   }
 }
 
@@ -378,12 +363,12 @@ fn check_opening(opening: [Text]) {
   if words.contains("Czerny") or words.contains(" cat") { expect shown.contains("&  the cat") }
 }
 
-test "no opening misplaces Mother or the cat" (week: Week, day: Day, turns: [Turn; 10]) {
+test "no opening misplaces Mother or the cat" (week: Week, day: Day, turns: [Turn; 12]) {
   set_time_limit(120s)  // Each stop builds the house again.
   var game = Game(week, day, Bests())
   check_opening(game.opening())
   for turn in turns {
-    _ = game.respond(game.command_for(turn))
+    play([turn], line => game.type(line))
     if game.is_over { return }
     opening = stopped(game).reopening()
     check_opening(opening)
