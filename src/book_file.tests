@@ -23,6 +23,46 @@ fn save_once(path: Path, kept: Book) {
   file.save(kept)
 }
 
+type AtFirst = missing | empty | used
+
+fn prepare(at_first: AtFirst) {
+  match at_first {
+    :missing => {}
+    :empty => io.save("mine", "")
+    :used => save_once("mine", book_with(21))
+  }
+}
+
+// What another program may do to the book's file.
+type Meddling =
+  | overwrite(List<u8>)
+  | copy_book(steps: u8)
+  | flip_bit(at: u8)
+  | cut(at: u8)
+  | empty
+  | append(u8)
+  | move_over(List<u8>)
+  | remove
+
+// A change in place keeps the file's date, so only its bytes can give it away.
+fn meddle(meddling: Meddling) {
+  was = io.stat("mine") else panic("there's no file")
+  var contents = io.read("mine")
+  match meddling {
+    :overwrite(other) => contents = other
+    :copy_book(steps) => contents = book_with(steps).encode()
+    :flip_bit(at) => if was.size > 0 { contents[at % was.size] ^= 1 }
+    :cut(at) => contents.truncate(at % (was.size + 1))
+    :empty => contents.clear()
+    :append(byte) => contents.push(byte)
+    :move_over(other) => return io.save("mine", other)
+    :remove => return io.remove("mine")
+  }
+
+  file_changes.create("mine").add(contents)
+  file_details.set_times("mine", was.modified, was.modified)
+}
+
 test "a missing or empty file is a new book, and what's saved there is read next time" {
   if each(false, true) { Fs.files["mine"] = [] }
   expect read_once("mine") == Book()
@@ -98,46 +138,6 @@ test "a file that takes the book's place isn't written over" {
   io.save("mine", "Dear diary")
   expect file.save(Book()) fails io.Error { reason: :changed, .. }
   expect io.read_text("mine") == "Dear diary" and io.list_names(".") == ["mine"]
-}
-
-// What another program may do to the book's file.
-type Meddling =
-  | overwrite(List<u8>)
-  | copy_book(steps: u8)
-  | flip_bit(at: u8)
-  | cut(at: u8)
-  | empty
-  | append(u8)
-  | move_over(List<u8>)
-  | remove
-
-// A change in place keeps the file's date, so only its bytes can give it away.
-fn meddle(meddling: Meddling) {
-  was = io.stat("mine") else panic("there's no file")
-  var contents = io.read("mine")
-  match meddling {
-    :overwrite(other) => contents = other
-    :copy_book(steps) => contents = book_with(steps).encode()
-    :flip_bit(at) => if was.size > 0 { contents[at % was.size] ^= 1 }
-    :cut(at) => contents.truncate(at % (was.size + 1))
-    :empty => contents.clear()
-    :append(byte) => contents.push(byte)
-    :move_over(other) => return io.save("mine", other)
-    :remove => return io.remove("mine")
-  }
-
-  file_changes.create("mine").add(contents)
-  file_details.set_times("mine", was.modified, was.modified)
-}
-
-type AtFirst = missing | empty | used
-
-fn prepare(at_first: AtFirst) {
-  match at_first {
-    :missing => {}
-    :empty => io.save("mine", "")
-    :used => save_once("mine", book_with(21))
-  }
 }
 
 test "a save goes ahead exactly when the file is as this game left it" (

@@ -102,6 +102,16 @@ fn mother_is(place: Str, screen: Str) -> Bool {
   screen.lines().any(line => line.starts_with("Mother  ") and line.contains(place))
 }
 
+// What the Mother line should say to a player who has counted today's shouts.
+fn mother_after(shouts: Int) -> Str {
+  if shouts == 0 { return "upstairs, suspecting nothing" }
+  match shouts % 3 {
+    0 => "upstairs, with her door open"
+    1 => "on the stairs, listening"
+    else => "just outside the door: one more wrong note will do it"
+  }
+}
+
 fn maud_has_steps(edit game: Game) -> Bool {
   advised_steps(game.type_watching_mother("hint")) is not none
 }
@@ -176,6 +186,58 @@ fn follow_hint(edit game: Game) {
   }
 }
 
+// Makes one wrong note, as near to the stool as it can, and goes back there.
+fn bring_mother_nearer(edit game: Game) {
+  loop {
+    screen = read_screen(game.type_watching_mother("look"))
+    wrong_way = Way.all.first_where(way => {
+      screen.target(way) is some(place) and not screen.is_safe(screen.at(place))
+    })
+
+    if wrong_way is some(way) {
+      _ = check_step(edit game, Step { way })
+      _ = game.type_watching_mother("stool")
+      return
+    }
+
+    follow_hint(edit game)
+  }
+}
+
+// Follows the hints to the way out, and returns the last reply. Nothing that's said before the
+// next morning may forget a shout.
+fn leave(edit game: Game, shouts: Int) -> Text {
+  loop {
+    hint = game.type_watching_mother("hint")
+    reply = game.type_watching_mother(advised_steps(hint) else panic("no way out"))
+    today = reply.cut_text("\n\n").0
+    if shouts > 0 { expect not today.contains("suspect") }
+    if today != reply { return reply }
+  }
+}
+
+// The screens that a player would see now, and after undoing more and more.
+fn screens_behind(take game: Game) -> List<Screen> {
+  var screens = List<Screen>()
+  for line in ["look", "undo", "undo 3", "undo 9999"] {
+    screens.push(read_screen(game.type_watching_mother(line)))
+  }
+
+  screens
+}
+
+// Asks Maud from the chalk mark, to find out where this reply should send the player.
+fn check_retreat(take game: Game, reply: Str) {
+  names_stool =
+    ["here. Type stool", "Back to the stool", "Try stool"].any(words => reply.contains(words))
+  names_mark = ["Type back", "Back to your chalk", "Try back"].any(words => reply.contains(words))
+  if not names_stool and not names_mark { return }
+
+  mark_will_do =
+    game.type_watching_mother("back").starts_with("You tiptoe") and maud_has_steps(edit game)
+  expect names_mark == mark_will_do and names_stool != mark_will_do
+}
+
 // The other turns would keep taking the player back from the far rooms.
 type Onward = Turn where it is :follow_maud(_) | :stray(_, _)
 
@@ -200,24 +262,6 @@ test "each step beside a whole week's way out does what the screen said it would
   }
 }
 
-// Makes one wrong note, as near to the stool as it can, and goes back there.
-fn bring_mother_nearer(edit game: Game) {
-  loop {
-    screen = read_screen(game.type_watching_mother("look"))
-    wrong_way = Way.all.first_where(way => {
-      screen.target(way) is some(place) and not screen.is_safe(screen.at(place))
-    })
-
-    if wrong_way is some(way) {
-      _ = check_step(edit game, Step { way })
-      _ = game.type_watching_mother("stool")
-      return
-    }
-
-    follow_hint(edit game)
-  }
-}
-
 test "all week, nothing that's said puts Mother where she isn't" {
   wrong_notes = each(0, 1, 2)
   var game = Game(3, :monday)
@@ -235,28 +279,6 @@ test "all week, nothing that's said puts Mother where she isn't" {
 
 // Enough to be caught twice in a day, and then heard once more.
 type Slips = Int where 0 <= it <= 7
-
-// What the Mother line should say to a player who has counted today's shouts.
-fn mother_after(shouts: Int) -> Str {
-  if shouts == 0 { return "upstairs, suspecting nothing" }
-  match shouts % 3 {
-    0 => "upstairs, with her door open"
-    1 => "on the stairs, listening"
-    else => "just outside the door: one more wrong note will do it"
-  }
-}
-
-// Follows the hints to the way out, and returns the last reply. Nothing that's said before the
-// next morning may forget a shout.
-fn leave(edit game: Game, shouts: Int) -> Text {
-  loop {
-    hint = game.type_watching_mother("hint")
-    reply = game.type_watching_mother(advised_steps(hint) else panic("no way out"))
-    today = reply.cut_text("\n\n").0
-    if shouts > 0 { expect not today.contains("suspect") }
-    if today != reply { return reply }
-  }
-}
 
 test "no wrong note is forgotten that day, or held over" (week: Week, slips: [Slips; 5]) {
   set_time_limit(120s)  // Each run builds and plays a whole week.
@@ -277,16 +299,6 @@ test "no wrong note is forgotten that day, or held over" (week: Week, slips: [Sl
     report.add("  {day.title.pad_end(18)} {if shouts == 0 { "flawless" } else { count }}\n")
     if day is :friday { expect reply.contains(report) }
   }
-}
-
-// The screens that a player would see now, and after undoing more and more.
-fn screens_behind(take game: Game) -> List<Screen> {
-  var screens = List<Screen>()
-  for line in ["look", "undo", "undo 3", "undo 9999"] {
-    screens.push(read_screen(game.type_watching_mother(line)))
-  }
-
-  screens
 }
 
 test "back shows what chalk did, until I'm out or caught" (
@@ -313,18 +325,6 @@ test "back shows what chalk did, until I'm out or caught" (
     expect reply.lines().has("Mother  {mother_after(shouts)}")
     reply
   })
-}
-
-// Asks Maud from the chalk mark, to find out where this reply should send the player.
-fn check_retreat(take game: Game, reply: Str) {
-  names_stool =
-    ["here. Type stool", "Back to the stool", "Try stool"].any(words => reply.contains(words))
-  names_mark = ["Type back", "Back to your chalk", "Try back"].any(words => reply.contains(words))
-  if not names_stool and not names_mark { return }
-
-  mark_will_do =
-    game.type_watching_mother("back").starts_with("You tiptoe") and maud_has_steps(edit game)
-  expect names_mark == mark_will_do and names_stool != mark_will_do
 }
 
 test "I'm sent to my chalk mark, and not the stool, exactly when it has a quiet way out" (
