@@ -1,6 +1,7 @@
 #!/bin/sh
 # Feeds the built game bytes that aren't text, very long walks and a very long number.
 set -eu
+. "$(dirname "$0")/walks.sh"
 
 printf '\377\376e\n\033[2J\n' | "$PROGRAM" --week 42 > out
 [ "$(grep -c 'Nothing has moved' out)" = 2 ]
@@ -9,7 +10,7 @@ printf '\377\376e\n\033[2J\n' | "$PROGRAM" --week 42 > out
 # the first bar for as long as you like.
 {
   printf e
-  yes ew | head -n 500000 | tr -d '\n'
+  repeated ew 500000
   printf '\nhint\n'
 } | "$PROGRAM" --week 42 > out
 grep -q 'Great-Aunt Maud' out
@@ -17,10 +18,9 @@ grep -q 'Great-Aunt Maud' out
 
 # A hint to undo a million steps can be typed back, and so can a number with a million digits.
 {
-  printf eeneswsww
-  yes ns | head -n 500000 | tr -d '\n'
-  printf '\nhint\nundo 1000001 steps\nhint\nundo '
-  yes 9 | head -n 1000000 | tr -d '\n'
+  million_step_walk
+  printf 'hint\nundo 1000001 steps\nhint\nundo '
+  repeated 9 1000000
   printf '\n'
 } | "$PROGRAM" --week 42 > out
 grep -q 'Undo 1000001 steps' out

@@ -2,6 +2,7 @@
 # Tries the practice book on a real disk: a million steps to undo, rival games, a kill, a limit on
 # the size of files, and changes to the book during a game.
 set -eu
+. "$(dirname "$0")/walks.sh"
 
 # Runs the game, which has to exit with 1, say $1 and print nothing.
 expect_failure() {
@@ -17,11 +18,7 @@ expect_failure() {
   esac
 }
 
-{
-  printf eeneswsww
-  yes ns | head -n 500000 | tr -d '\n'
-  echo
-} | "$PROGRAM" --week 42 --book long > out
+million_step_walk | "$PROGRAM" --week 42 --book long > out
 started=$(date +%s)
 printf 'hint\nUndo 1000001 steps.\nhint\n' | "$PROGRAM" --book long > out
 [ $(($(date +%s) - started)) -le 5 ] || { echo 'a long walk was slow to take up'; exit 1; }
@@ -29,11 +26,7 @@ grep -q 'Undo 1000001 steps' out
 grep -q 'I always went' out
 
 # A chalk mark at the end of that walk is kept too, with every step that it can undo.
-{
-  printf 'stool\neeneswsww'
-  yes ns | head -n 500000 | tr -d '\n'
-  printf '\nchalk\n'
-} | "$PROGRAM" --book long > out
+{ echo stool; million_step_walk; echo chalk; } | "$PROGRAM" --book long > out
 started=$(date +%s)
 printf 'stool\nback\nhint\n' | "$PROGRAM" --book long > out
 [ $(($(date +%s) - started)) -le 5 ] || { echo 'a far chalk mark was slow to go back to'; exit 1; }
