@@ -49,9 +49,8 @@ fn Game.day_opening(self) -> List<Text> { [diary.morning(@day)] + @view() }
 
 fn Game.view(self) -> List<Text> {
   spec drawn = screen.draw(@attempt.house, @attempt.state)
-  claim (drawn + [story.mother_line(@attempt.mother_nearness, @wrong_notes_today)]).is_prefix_of(
-    result
-  )
+  spec mother = story.mother_line(@attempt.mother_nearness, @wrong_notes_today)
+  claim (drawn + [mother]).is_prefix_of(result)
   claim result.size == drawn.size + (if @attempt.is_cornered() { 2 } else { 1 })
 
   // Once Mother has heard a wrong note, she doesn't forget it that day.
@@ -71,6 +70,7 @@ fn Game.view(self) -> List<Text> {
 }
 
 pub fn Game.respond(edit self, command: Command) -> List<Text> {
+  // Each command does its own job and no more. game_spec.stet spells these terms out.
   claim has_obeyed(old self, self, command)
   claim keeps_bests(old @bests, @bests) and keeps_chalk_mark(old self, self, command)
 
