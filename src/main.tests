@@ -33,9 +33,10 @@ pub fn screen_of(reply: Str) -> Text {
 
 pub const not_understood = "Step with n, e, s or w, or type help. Nothing has moved.\n"
 
-test "week 42 is the one in the README" with scenarios {
+test "the example in the README runs as shown" with scenarios {
   with_tool(() => {
-    run = run_command("--week 42", input: "eenee")
+    run = run_command("--week 42", input: "ee\nnee\nhint\ns s e e.\nsnenesneee\nquit\n")
+    expect run.exit_code == 0 and not run.stdout.contains("From the top")
     expect run.stdout.contains("""
        ┌───────────┬───────────┐   [ ] you
        │ ♫ C G E E │ D D C C D │    ♫  the keys
@@ -49,7 +50,28 @@ test "week 42 is the one in the README" with scenarios {
       Call    * on step 7 from here, then every 7 steps
       Mother  upstairs, suspecting nothing
       """)
-    expect run.stdout.contains("E[E]│") and not run.stdout.contains("From the top")
+    expect run.stdout.contains("""
+      Mother: "That's it, dear. Slowly, and get it right."
+       ┌───────────┬───────────┐   [ ] you
+       │ ♫ C G E[E]│ D D C C D │    ♫  the keys
+       │ D G E G G │ D F D C D >    >  the way out
+       │ F E G G F E E E D D A │
+       │ G D D F D F G E G A G │
+       │ E F A F E │ E E A G D │
+       └───────────┴───────────┘
+      Coming  | F * D D | C D E F * | G G G | G E E * | F D D | C D E
+      Again   G E E  (bar 1 from its start)
+      Call    * on step 2 from here, then every 7 steps
+      Mother  upstairs, suspecting nothing
+
+      Great-Aunt Maud's portrait murmurs: "I always went s s e e."
+      """)
+    expect run.stdout.contains("""
+      You slip out by the front door, and are picked second from last.
+      Upstairs, your mother sighs happily at the pause. Nobody suspects a thing.
+
+      TUESDAY
+      """)
   })
 }
 
