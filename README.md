@@ -102,10 +102,10 @@ If you copy over FILE, edit it, empty it or remove it while the game waits, the 
 ## What's proved
 The proofs hold in every house, and begin once a line has been read as a command. They don't say that the game can't crash or hang. `stet prove --list-claims` gives their exact words.
 
-- **Steps.** A step lands where the rules say. It's wrong exactly when Mother can hear it and it's neither the next note nor the first of the bar, and the step outside is never wrong. The tune, the calls and the cat's music move on as they should, and the list of notes that Coming is written from is right.
+- **Steps.** A step lands where the rules say. The step outside is never wrong. Any other is wrong exactly when no call or cat hides it, and it's silent or sounds something other than the next note or the first of the bar. The tune, the calls and the cat's music move on as they should, and the list of notes that Coming is written from is right.
 - **Mother.** Each wrong note brings her one stage nearer and adds one to the day's count, and the third starts the house again. Once she has heard one, the Mother line doesn't have her "suspecting nothing" that day. The way out and Saturday's report are given the same count.
-- **Commands.** A question or a bump moves nothing. `undo` takes back just the steps asked for, as far as the last wrong note or `stool`. `stool` puts back the start of the house, and `back` puts you exactly where you chalked. None of them moves Mother or changes the day's counts. A chalk mark lasts until you make another, get out or are caught.
-- **Advice.** A hint gives steps exactly when there's still a quiet way out. If it says to undo, that many steps lead back to such a way, and one fewer wouldn't. After a shout, you're told that there's no quiet way on exactly when Mother hasn't come in and there's none. A warning follows the screen exactly when no step is safe. The chalk mark is chosen over the stool exactly when it has a quiet way out.
+- **Commands.** A question or a bump moves nothing. `undo` takes back just the steps asked for, as far as the last wrong note or `stool`. `stool` puts back the start of the house, and `back` puts you exactly where you chalked. None of those three moves Mother or changes the day's counts. A chalk mark lasts until you make another, get out or are caught.
+- **Advice.** A hint gives steps exactly when there's still a quiet way out. If it says to undo, that many steps lead back to such a way, and one fewer wouldn't. After a shout, you're told that there's no quiet way on exactly when Mother hasn't come in and there's none. A warning follows the screen exactly when no step is safe. When a hint or one of those warnings has to choose between the stool and your chalk mark, it chooses the mark exactly when that has a quiet way out.
 - **Scores.** Maud's number is the length of a shortest quiet way out. A score earns a gold star exactly when its steps are such a way, and it counts no hint and no wrong note. While a game runs, no best is lost or replaced by a worse one.
 - **Stopping.** A game that has a book's file prints no opening or reply until it has saved. In an unfinished week, a game that's taken up from its book's bytes is just as it was left.
 
