@@ -24,36 +24,36 @@ None.
 18. Whenever I'm advised to go back to my chalk mark, there's a quiet way out from it.
 
 ## Other rules
-- The piece needn't be finished before you leave, even if you never get past its first bar. It goes round again after its last note, and the way out is open at any time.
-- The tune waits during a step that's drowned out.
-- No house of any week changes, since players may have shared it.
-- "From the top!" sends the tune back to its first note, and leaves you where you stand.
-- If a wrong note doesn't bring Mother in, and you can't get out without another, "There's no quiet way on from here" comes straight after the shout. It's only in that one reply. The warning that no step is safe may appear as well.
+These are the ones that neither SPEC.md nor README.md gives.
+
+### The tune and the house
+- The piece needn't be finished before you leave, even if you never get past its first bar. It goes round again after its last note. The way out is open at any time, and makes no sound.
 - A bar that's just been finished is still the one that you go back to, until the next bar has begun.
-- A note that's both the next one and the first of the bar carries on, unless the step has an `r`. An `r` never makes a right note wrong. On a loose board, it applies to the first of the two notes.
-- The reason for a shout names the note that was missed, even if it was a loose board's second.
-- The step through the way out makes no sound, and is always safe.
+- An `r` never makes a right note wrong. On a loose board, it applies to the first of the two notes.
 - Calls come every 7 steps, or every 9 from Thursday. Wrong notes and the cat don't shift them, so a call during the cat's music is wasted.
-- The step that shoves the cat is safe too. The cat then goes for good, and leaves the rug that it sat on.
+- The step that shoves the cat is safe. The cat then goes for good, and leaves the rug that it sat on.
+
+### Typing
 - A line with a typing mistake takes no steps at all, unless it still spells steps: `wes` and `new` are steps. Steps left on a line after a wall, a wrong note or the way out are dropped.
-- `undo N` does just what N letters `u` do, with the same reply. N is written in the digits 0 to 9 alone, as a hint writes it, and is 1 or more, however large. `step` or `steps` may follow, whatever N is, and the line may end in one full stop. Capitals and extra spaces don't matter.
-- `undo`, `stool` and `back` put back the calls and the cat, but never Mother. They bring no remarks, the household's remarks carry on in their turn, and no room is described twice in a day.
-- `undo` stops at a wrong note or a `stool`. After `back`, it takes back the steps that it could have when the chalk mark was made, whatever has happened since.
-- Only the way out or being caught rubs out a chalk mark. A practice book keeps it with the unfinished week, so `--afresh` drops it with that week. A book from before there was chalk opens with no mark.
-- A chalk mark with a quiet way out is advised in place of the stool, even if the way from the stool is shorter. Advice to undo still comes first, and "There's no more to take back" always names the stool.
-- `chalk` and `back` have to be alone on their line. Capitals, and spaces around the word, don't matter.
-- Being caught starts the same house again, and it takes three more wrong notes to bring Mother in again. For the rest of that day, whenever she's upstairs, it's "with her door open". Next morning she suspects nothing.
-- The line at the way out and Saturday's report both count all of the day's wrong notes. Hints, undos and `back` don't count against you there.
-- No house can be left quietly without going back over a bar, or in fewer steps than its piece has notes.
-- Without `--book`, nothing is saved or scored. The end of the input ends the game, as `quit` does, and neither finishes the week.
-- A week is unfinished from its opening until Saturday's report, even if no step has been taken. So a start that only looks at `book` begins a week too.
+- `undo N` gives the same reply as N letters `u`. N is written in the digits 0 to 9 alone, as a hint writes it, and is 1 or more, however large. `step` or `steps` may follow, whatever N is.
+- A line of steps, or `undo N`, may end in one full stop. `chalk` and `back` have to be alone on their line. Capitals, and extra spaces around words, don't matter.
+
+### What's said
+- The reason for a shout names the note that was missed, even if it was a loose board's second.
+- "There's no quiet way on from here" comes straight after the shout, and only in that reply. The warning that no step is safe may follow the screen of the same reply.
+- After you're caught, it takes three more wrong notes to bring Mother in again. For the rest of that day, whenever she's upstairs, it's "with her door open". Next morning she suspects nothing.
+- The line at the way out and Saturday's report count all of the day's wrong notes, and nothing else.
+- `undo`, `stool` and `back` put back the calls and the cat, but not the household's remarks, which carry on in their turn. They bring no remarks themselves, and no room is described twice in a day.
+- Advice to undo comes before advice to go to the chalk mark, and that comes before the stool even if the way from the stool is shorter. "There's no more to take back" always names the stool.
+
+### The practice book
+- A week is unfinished from its opening until Saturday's report, even if you quit or take no step. So a start that only looks at `book` begins a week too.
 - If the game is killed between saving Friday's way out and printing it, Saturday's report is never shown. The bests are kept.
-- In an unfinished week, `--day` may name the day that it began on or today, but not a day between.
-- `--afresh` forgets the hints and wrong notes of the week that it drops, so a way out that was learned from Maud can earn a gold star on a later go.
-- A score's steps run from the stool through the way out. Wrong ones count. Bumps, undone steps, and those before the last `stool` or catch don't. After `back`, a score counts the steps that led to the chalk mark and those since, so a turning that came to nothing costs no steps. A score's wrong notes and hints are all of that day's, whatever Maud answered.
+- A score counts every hint, whatever Maud answered.
+- `--afresh` forgets the chalk mark, hints and wrong notes of the week that it drops, so a way out that was learned from Maud can earn a gold star on a later go.
 - A book that's in use or damaged is reported as that, before `--week` and `--day` are compared with it.
-- A build from before there was chalk refuses today's books as damaged, and leaves them alone.
-- A folder, a pipe or a device gets `can't use`. So does a book that's removed during a game, or replaced by `mv` even with an exact copy. Copying the same bytes into it, or changing only its date, doesn't stop the game.
+- A book from before there was chalk opens with no mark. A build from that time refuses today's books as damaged, and leaves them alone.
+- A folder, a pipe or a device gets `can't use`. So does a book that's replaced by `mv` during a game, even with an exact copy. Copying the same bytes into it, or changing only its date, doesn't stop the game.
 - The end of the input saves nothing, so it exits with 0 even if the book has been changed.
 - If two games start together on a missing book, one waits up to five seconds for the other to make the file or fail, and only then says `in use`.
-- A save replaces the file, so its folder has to be writable too. A symbolic link is followed, and a second hard link keeps the old book.
+- A save follows a symbolic link, and a second hard link keeps the old book.
